@@ -1,0 +1,60 @@
+// These tests run the real main on a simulated network, disk and clock.
+import server/scenarios { checkpoint, power_loss, send_sigterm, set_disk_fault, start, write_bytes }
+
+with scenarios
+
+const arguments: List<Str> = ["--listen", "127.0.0.1:8090"]
+
+fn with_server(scenario: fn()) { scenarios.run(main, settings: arguments, scenario) }
+
+// Sends a request on the named connection, which stays open. Returns the reply, which is empty if
+// there wasn't one.
+fn send(connection: Str, request: Str) -> Text {
+  write_bytes(connection, "{request}\n", 10s).bytes().utf8_lossy().trim_end()
+}
+
+test "a new reading replaces the last one of its line, from either end" {
+  with_server(() => {
+    expect send("asha", "LINE 2 3 50 0") == "OK"
+    expect send("asha", "LINE 1 2 110 90") == "OK"
+    expect send("bala", "LINE 2 1 100 270:30:00") == "OK"
+    expect send("bala", "LINE 2 1 0 0") == "ERR distance"
+    expect send("bala", "LINES") == "OK 2\n2 1 100.000 270.500000\n2 3 50.000 0.000000"
+  })
+}
+
+test "an acknowledged line survives a power failure" {
+  with_server(() => {
+    expect send("asha", "LINE 1 2 100 90") == "OK"
+    power_loss()
+    start([])
+    expect send("bala", "LINES") == "OK 1\n1 2 100.000 90.000000"
+  })
+}
+
+test "a line that can't be saved isn't acknowledged or shown" {
+  with_server(() => {
+    set_disk_fault(:full)
+    expect send("asha", "LINE 1 2 100 90") == "ERR down"
+    expect send("bala", "LINES") == "OK 0"
+  })
+}
+
+test "what isn't a command closes the connection, and the lines after it aren't run" {
+  with_server(() => {
+    reply = write_bytes("asha", "EHLO\nLINE 1 2 100 90\n", 1s)
+    expect reply.bytes() == "ERR unknown\n" and reply.is_closed()
+    expect send("bala", "LINES") == "OK 0"
+    expect send("bala", "9".repeat(5_000)) == "ERR long"
+  })
+}
+
+test "a shutdown doesn't wait for an idle crew" {
+  with_server(() => {
+    expect send("asha", "LINES") == "OK 0"
+    since = checkpoint()
+    send_sigterm()
+    expect since.exit_codes() == [0]
+    expect checkpoint().at - since.at < 1000
+  })
+}

@@ -1,0 +1,63 @@
+// Reads requests, which README.md describes.
+import ./reading { Bearing, Degrees, Distance, Metres, Reading, Stone }
+import ./rejection { Rejection }
+
+pub type Request = line(Reading) | lines
+
+pub fn parse(line: [u8]) -> Request {
+  text = line.utf8() else fail Rejection.unknown
+  words = text.words().list()
+  verb = words.first() else fail Rejection.unknown
+  args = words[1..]
+  match verb {
+    "LINE" => :line(parse_reading(args))
+    "LINES" => without_args(args, :lines)
+    else => fail Rejection.unknown
+  }
+}
+
+fn without_args(args: [Str], take request: Request) -> Request {
+  if not args.is_empty() { fail Rejection.args }
+  request
+}
+
+fn parse_reading(words: [Str]) -> Reading {
+  [first, second, length, direction] = words else fail Rejection.args
+  from = parse_stone(first)
+  to = parse_stone(second)
+  if from == to { fail Rejection.stone }
+  distance = parse_distance(length) else fail Rejection.distance
+  bearing = parse_bearing(direction) else fail Rejection.bearing
+  Reading { from, to, distance, bearing }
+}
+
+fn parse_stone(word: Str) -> Stone {
+  number = word.parse_digits(10) else fail Rejection.stone
+  Stone.of(number) else fail Rejection.stone
+}
+
+// Signs and exponents are refused, because "45E1" is far likelier to be a slip than to mean 450.
+fn is_plain_number(word: Str) -> Bool { word.bytes.all(byte => byte.is_digit() or byte == '.') }
+
+fn parse_distance(word: Str) -> Distance? {
+  if not is_plain_number(word) { return none }
+  Distance.of(try Metres.read(word))
+}
+
+// Reads decimal degrees, as in "47.25", or degrees, minutes and seconds, as in "47:15:00".
+fn parse_bearing(word: Str) -> Bearing? {
+  match word.split(':').list() {
+    [decimal] if is_plain_number(decimal) => Bearing.of(try Degrees.read(decimal))
+    [degrees, minutes, seconds] => {
+      whole_minutes = (try number_below(360, degrees)) * 60 + (try number_below(60, minutes))
+      whole_seconds = whole_minutes * 60 + (try number_below(60, seconds))
+      Bearing.of(try Degrees.from_ratio(whole_seconds, 3600, :half_even))
+    }
+    else => none
+  }
+}
+
+fn number_below(limit: Int, word: Str) -> Int? {
+  number = try Int.of(try word.parse_digits(10))
+  if number < limit { number } else { none }
+}

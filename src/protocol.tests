@@ -1,0 +1,32 @@
+test "a reading has two stones, metres and a bearing" {
+  expect parse("LINE 12 7 48.25 359.999999\r")
+    == :line(Reading { from: 12, to: 7, distance: 48.25, bearing: 359.999999 })
+  expect parse("LINE 1 2 10") fails :args
+  expect parse("LINES 1") fails :args
+  expect parse(each("", "line 1 2 10 0", "MEASURE")) fails :unknown
+}
+
+test "a bearing can be in degrees, minutes and seconds" {
+  expect parse_bearing("47:15:00") == 47.25
+  expect parse_bearing("0:0:1") == 0.000278
+  expect parse_bearing("359:59:59") == 359.999722
+}
+
+test "a bad stone is refused" {
+  expect parse("LINE 1 {each("0", "1", "-2", "x", "1000000000")} 10 0") fails :stone
+}
+
+test "a bad distance is refused" {
+  word = each("0", "-1", "10000.001", "1.0001", "1e2", ".", "1,5", "nan")
+  expect parse("LINE 1 2 {word} 0") fails :distance
+}
+
+test "a bad bearing is refused" {
+  word = each("360", "-1", "4E1", "1:2", "360:0:0", "1:60:0", "1:0:60", "1::0", "1:2:3:4")
+  expect parse("LINE 1 2 10 {word}") fails :bearing
+}
+
+test "no request makes the parser panic" (words: List<Text>, bytes: List<u8>) {
+  _ = parse(bytes) catch _ {}
+  _ = parse("LINE 1 2 {words.join(" ")}") catch _ {}
+}

@@ -1,0 +1,8 @@
+// Why a request was rejected. The client gets "ERR" and the case's name.
+pub type Rejection =
+  | unknown   // There's no such command.
+  | args      // It has the wrong number of arguments.
+  | stone     // A stone's number is malformed or out of range, or is given twice.
+  | distance  // The distance is malformed or out of range.
+  | bearing   // The bearing is malformed or out of range.
+  | full      // The survey has as many lines as it can hold.

@@ -1,0 +1,69 @@
+// Handles one connection. A write gets its reply only once it's on disk.
+import error
+import net
+import server/listener
+import server/rules
+import ./protocol { Request }
+import ./rejection { Rejection }
+import ./replies
+import ./state { database, State }
+
+const max_request_size = 4_096
+
+pub const options: listener.Options = listener.Options {
+  idle_timeout: 1h,  // A crew may take a long while to walk to the next stone.
+  request_read_timeout: 60s,
+  shutdown_timeout: 10s,
+}
+
+pub fn handle_connection(edit connection: listener.Connection) {
+  loop {
+    connection.mark_idle()
+    line = connection.read_line(max_request_size)
+    reply = respond(protocol.parse(line)) catch e {
+      match e {
+        // The client may be speaking another protocol, so its later lines mustn't run as commands.
+        Rejection(:unknown) => return connection.send("ERR unknown\n")
+        Rejection(reason) => "ERR {reason.name}"
+        error.Error(failure) => {
+          Log.line("can't save a change: {failure}")
+          return connection.send("ERR down\n")
+        }
+      }
+    }
+
+    connection.send("{reply}\n")
+  }
+}
+
+pub fn send_goodbye(socket: net.Conn, reason: listener.EndReason) {
+  match reason {
+    :full => _ = Net.write(socket, "ERR busy\n")
+    :too_long => _ = Net.write(socket, "ERR long\n")
+    :draining | :idle | :stopped(_) | :closed | :aborted => {}
+  }
+}
+
+fn respond(request: Request) -> Text {
+  match request {
+    :line(reading) => {
+      save(state => state.record(reading))
+      "OK"
+    }
+    :lines => replies.lines(database.state().all_lines())
+  }
+}
+
+// Makes a change, and waits until it's on disk. If it's rejected, none of it is kept.
+fn save(change: pure fn(edit State) fails Rejection uses nothing) {
+  rejection: Rejection? = database.change(rules.no_caller(), (state, tx) => {
+    change(edit state) catch reason {
+      tx.rollback()
+      return some(reason)
+    }
+
+    none
+  })
+
+  if rejection is some(reason) { fail reason }
+}

@@ -3,9 +3,24 @@ import server/scenarios { checkpoint, power_loss, send_sigterm, set_disk_fault, 
 
 with scenarios
 
-const arguments: List<Str> = ["--listen", "127.0.0.1:8090"]
+const arguments: List<Str> = [
+  "--listen",
+  "127.0.0.1:8090",
+  "TOKENS=asha:the-token-of-asha,bala:the-token-of-bala,supervisor:the-token-of-supervisor",
+]
 
-fn with_server(scenario: fn()) { scenarios.run(main, settings: arguments, scenario) }
+// Starts the server, with a connection signed in under each person's name.
+fn with_server(scenario: fn()) {
+  scenarios.run(main, settings: arguments, () => {
+    for name in ["asha", "bala", "supervisor"] { sign_in(name, name) }
+
+    scenario()
+  })
+}
+
+fn sign_in(connection: Str, name: Str) {
+  expect send(connection, "HELLO the-token-of-{name}") == "OK {name}"
+}
 
 // Sends a request on the named connection, which stays open. Returns the reply, which is empty if
 // there wasn't one.
@@ -19,7 +34,7 @@ test "a new reading replaces the last one of its line, from either end" {
     expect send("asha", "LINE 1 2 110 90") == "OK"
     expect send("bala", "LINE 2 1 100 270:30:00") == "OK"
     expect send("bala", "LINE 2 1 0 0") == "ERR distance"
-    expect send("bala", "LINES") == "OK 2\n2 1 100.000 270.500000\n2 3 50.000 0.000000"
+    expect send("bala", "LINES") == "OK 2\n2 1 100.000 270.500000 bala\n2 3 50.000 0.000000 asha"
   })
 }
 
@@ -28,7 +43,8 @@ test "an acknowledged line survives a power failure" {
     expect send("asha", "LINE 1 2 100 90") == "OK"
     power_loss()
     start([])
-    expect send("bala", "LINES") == "OK 1\n1 2 100.000 90.000000"
+    sign_in("later", "bala")
+    expect send("later", "LINES") == "OK 1\n1 2 100.000 90.000000 asha"
   })
 }
 
@@ -56,5 +72,23 @@ test "a shutdown doesn't wait for an idle crew" {
     send_sigterm()
     expect since.exit_codes() == [0]
     expect checkpoint().at - since.at < 1000
+  })
+}
+
+test "a stranger can neither write nor read" {
+  with_server(() => {
+    first = each("HELLO a-wrong-token-of-asha", "HELLO", "LINES", "LINE 1 2 100 90")
+    reply = write_bytes("stranger", "{first}\nLINE 1 2 100 90\n", 1s)
+    expect reply.bytes() == "ERR token\n" and reply.is_closed()
+    expect send("asha", "LINES") == "OK 0"
+  })
+}
+
+test "the server doesn't start with a name that would break up a reply" {
+  with_server(() => {
+    send_sigterm()
+    since = checkpoint()
+    start([`TOKENS={"the-token-of-crew-one": "crew one"}`])
+    expect since.exit_codes() == [2]
   })
 }

@@ -4,6 +4,13 @@ import ./rejection { Rejection }
 
 pub type Request = line(Reading) | lines
 
+// Returns the token in a connection's first request.
+pub fn parse_hello(line: [u8]) -> Text {
+  text = line.utf8() else fail Rejection.token
+  ["HELLO", token] = text.words().list() else fail Rejection.token
+  token
+}
+
 pub fn parse(line: [u8]) -> Request {
   text = line.utf8() else fail Rejection.unknown
   words = text.words().list()

@@ -1,6 +1,8 @@
 // Why a request was rejected. The client gets "ERR" and the case's name.
 pub type Rejection =
   | unknown   // There's no such command.
+  | token     // The first request wasn't HELLO with a valid token.
+  | busy      // The server can't take this now, but may later.
   | args      // It has the wrong number of arguments.
   | stone     // A stone's number is malformed or out of range, or is given twice.
   | distance  // The distance is malformed or out of range.

@@ -11,6 +11,6 @@ fn listing(rows: [Text]) -> Text {
 pub fn lines(measured: [Measured]) -> Text {
   listing(measured.map(line => {
     reading = line.latest
-    "{reading.from} {reading.to} {reading.distance} {reading.bearing}"
+    "{reading.from} {reading.to} {reading.distance} {reading.bearing} {line.crew}"
   }))
 }

@@ -6,7 +6,7 @@ import ./rejection { Rejection }
 
 const max_lines = 50_000
 
-pub data Measured { latest: Reading }
+pub data Measured { crew: Text, latest: Reading }
 
 pub type State { lines: store.Table<Ends, Measured> = store.Table(max_rows: max_lines) }
 
@@ -19,10 +19,10 @@ pub State is saved_state.Stored {
 }
 
 // A reading replaces any earlier one of the same line.
-pub fn State.record(edit self, reading: Reading) {
+pub fn State.record(edit self, crew: Str, reading: Reading) {
   ends = reading.ends()
   if @lines.size() >= max_lines and not @lines.has(ends) { fail Rejection.full }
-  @lines.put(ends, Measured { latest: reading })
+  @lines.put(ends, Measured { crew, latest: reading })
 }
 
 // They're in the order of their ends, whatever order they arrived in.

@@ -1,8 +1,10 @@
 // Handles one connection. A write gets its reply only once it's on disk.
 import error
 import net
+import server/config
 import server/listener
 import server/rules
+import ./access { Caller }
 import ./protocol { Request }
 import ./rejection { Rejection }
 import ./replies
@@ -16,11 +18,18 @@ pub const options: listener.Options = listener.Options {
   shutdown_timeout: 10s,
 }
 
-pub fn handle_connection(edit connection: listener.Connection) {
+pub fn handle_connection(edit connection: listener.Connection, tokens: config.Tokens) {
+  connection.mark_idle()
+  hello = connection.read_line(max_request_size)
+  caller = access.sign_in(connection.socket, protocol.parse_hello(hello), tokens) catch reason {
+    return connection.send("ERR {reason.name}\n")
+  }
+
+  connection.send("OK {caller.name}\n")
   loop {
     connection.mark_idle()
     line = connection.read_line(max_request_size)
-    reply = respond(protocol.parse(line)) catch e {
+    reply = respond(caller, protocol.parse(line)) catch e {
       match e {
         // The client may be speaking another protocol, so its later lines mustn't run as commands.
         Rejection(:unknown) => return connection.send("ERR unknown\n")
@@ -44,10 +53,10 @@ pub fn send_goodbye(socket: net.Conn, reason: listener.EndReason) {
   }
 }
 
-fn respond(request: Request) -> Text {
+fn respond(caller: Caller, request: Request) -> Text {
   match request {
     :line(reading) => {
-      save(state => state.record(reading))
+      save(state => state.record(caller.name, reading))
       "OK"
     }
     :lines => replies.lines(database.state().all_lines())

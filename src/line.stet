@@ -1,0 +1,46 @@
+// A reading as the arithmetic sees it, and the tolerance that it's held to.
+import ./geometry { Offset }
+import ./reading { Ends, Reading }
+
+// What a line may be off by however short it is, for setting up over a stone.
+const base_allowance_mm = 10
+
+// A line may also be off by one part in this many of its length.
+pub type Ratio = Int where 100 <= it <= 1_000_000
+
+// Where one or more lines lead when they're followed end to end, and how many millimetres that may
+// be off by on each axis. Around a loop, these are the misclosure and the tolerance.
+pub data Walk { offset: Offset = Offset {}, allowance: Int = 0 }
+
+pub fn Walk.then(self, next: Walk) -> Walk {
+  Walk { offset: @offset.plus(next.offset), allowance: @allowance + next.allowance }
+}
+
+pub fn Walk.reversed(self) -> Walk {
+  Walk { offset: Offset {}.minus(@offset), allowance: @allowance }
+}
+
+// Whether a walk around a loop comes back to its start, within the tolerance.
+pub fn Walk.closes(self) -> Bool { @offset.extent() <= @allowance }
+
+// `walk` leads from the first of its ends to the second.
+pub data Line { ends: Ends, walk: Walk }
+
+pub fn of(reading: Reading, ratio: Ratio) -> Line {
+  length = reading.distance.units
+  angle = (F64(reading.bearing.units) / 1e6).to_radians()
+  offset = Offset {
+    north: whole_mm(F64(length) * angle.cos()),
+    east: whole_mm(F64(length) * angle.sin()),
+  }
+
+  walk = Walk { offset, allowance: base_allowance_mm + length / ratio }
+  Line {
+    ends: reading.ends(),
+    walk: if reading.from < reading.to { walk } else { walk.reversed() },
+  }
+}
+
+pub fn whole_mm(mm: F64) -> Int {
+  mm.round().to_int() else panic("a length is a finite number")
+}

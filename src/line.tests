@@ -1,0 +1,30 @@
+import ./reading { Bearing }
+
+fn offset_at(bearing: Bearing) -> Offset {
+  of(Reading { from: 1, to: 2, distance: 100, bearing }, 2_000).walk.offset
+}
+
+test "bearings go clockwise from north" {
+  expect offset_at(0) == Offset { north: 100_000 }
+  expect offset_at(30) == Offset { north: 86_603, east: 50_000 }
+  expect offset_at(90) == Offset { east: 100_000 }
+  expect offset_at(225) == Offset { north: -70_711, east: -70_711 }
+}
+
+test "a line is the same from either end" {
+  forward = of(Reading { from: 4, to: 9, distance: 61.5, bearing: 12.5 }, 2_000)
+  expect forward == of(Reading { from: 9, to: 4, distance: 61.5, bearing: 192.5 }, 2_000)
+}
+
+test "the allowance is 10 mm and a share of the length" {
+  reading = Reading { from: 1, to: 2, distance: 100, bearing: 0 }
+  expect of(reading, 2_000).walk.allowance == 60
+  expect of(reading, 500).walk.allowance == 210
+}
+
+test "a loop closes at its tolerance, and not a millimetre past it" {
+  sign = each(1, -1)
+  expect Walk { offset: Offset { north: 60 * sign, east: 60 * sign }, allowance: 60 }.closes()
+  expect not Walk { offset: Offset { north: 61 * sign }, allowance: 60 }.closes()
+  expect not Walk { offset: Offset { east: 61 * sign }, allowance: 60 }.closes()
+}

@@ -1,0 +1,54 @@
+// Made-up surveys, for the other tests.
+import random
+import ./geometry { Offset }
+import ./line { Line, Walk }
+import ./reading { Ends, Stone }
+
+// A line with an allowance of 60 mm.
+pub fn line_of(from: Stone, to: Stone, north: Int, east: Int) -> Line {
+  Line { ends: (from, to), walk: Walk { offset: Offset { north, east }, allowance: 60 } }
+}
+
+// Square fields of 100 m, measured without error. Stones are numbered from 1 in the southwest, and
+// eastward along each row, so `grid(2, 3)` is two fields side by side:
+//     4 5 6
+//     1 2 3
+pub fn grid(rows: Int, columns: Int) -> List<Line> {
+  var lines = List<Line>()
+  for at in 0..rows * columns {
+    stone = at + 1
+    if stone % columns != 0 { lines.push(line_of(stone, stone + 1, 0, 100_000)) }
+    if at / columns < rows - 1 { lines.push(line_of(stone, stone + columns, 100_000, 0)) }
+  }
+
+  lines
+}
+
+pub fn with_error(take lines: List<Line>, ends: Ends, error: Offset) -> List<Line> {
+  edit line = lines.first_where(each => each.ends == ends) else panic("there's no such line")
+  line.walk.offset = line.walk.offset.plus(error)
+  lines
+}
+
+fn random_offset(edit rng: random.Rng, most: Int) -> Offset {
+  Offset { north: rng.below(2 * most + 1) - most, east: rng.below(2 * most + 1) - most }
+}
+
+// Lines between random pairs of stones, so there may be spurs, crossings and separate groups. Each
+// is off by up to `percent` of its allowance.
+pub fn tangle(edit rng: random.Rng, stone_count: Int, percent: Int) -> List<Line> {
+  var truth = List<Offset>(), lines = List<Line>()
+  for _ in 0..stone_count { truth.push(random_offset(edit rng, 500_000)) }
+
+  for from in 0..stone_count {
+    for to in from + 1..stone_count {
+      if rng.below(stone_count) >= 3 { continue }
+      allowance = 10 + rng.below(200)
+      error = random_offset(edit rng, allowance * percent / 100)
+      walk = Walk { offset: truth[to].minus(truth[from]).plus(error), allowance }
+      lines.push(Line { ends: (from + 1, to + 1), walk })
+    }
+  }
+
+  lines
+}

@@ -52,3 +52,44 @@ pub fn tangle(edit rng: random.Rng, stone_count: Int, percent: Int) -> List<Line
 
   lines
 }
+
+// A slow, plain model: tries every way around, and returns the lines of each loop that misses by
+// more than its tolerance. Each loop is found once in each direction.
+pub fn bad_loops(lines: [Line]) -> List<List<Ends>> {
+  var found = List<List<Ends>>()
+  for start in Set.of(lines.map(line => line.ends.0)) {
+    explore(lines, Route { stones: [start] }, edit found)
+  }
+
+  found
+}
+
+data Route {
+  stones: List<Stone>,
+  used: List<Ends> = [],
+  north: Int = 0,
+  east: Int = 0,
+  tolerance: Int = 0,
+}
+
+fn explore(lines: [Line], route: Route, edit found: List<List<Ends>>) {
+  here = route.stones[route.stones.size - 1]
+  for line in lines {
+    (low, high) = line.ends
+    if (low != here and high != here) or route.used.has(line.ends) { continue }
+    (next, sign) = if low == here { (high, 1) } else { (low, -1) }
+    longer = Route {
+      stones: route.stones + [next],
+      used: route.used + [line.ends],
+      north: route.north + sign * line.walk.offset.north,
+      east: route.east + sign * line.walk.offset.east,
+      tolerance: route.tolerance + line.walk.allowance,
+    }
+
+    if next == route.stones[0] {
+      if max(longer.north.abs(), longer.east.abs()) > longer.tolerance { found.push(longer.used) }
+    } else if next > route.stones[0] and not route.stones.has(next) {
+      explore(lines, longer, edit found)
+    }
+  }
+}

@@ -1,0 +1,82 @@
+import random
+import ./reading { Ends }
+import ./villages { bad_loops, grid, line_of, tangle, with_error }
+
+const ten_metres = Offset { east: 10_000 }
+
+fn listed(take lines: List<Line>) -> List<Ends> {
+  screen(lines).suspects.map(suspect => suspect.line.ends)
+}
+
+test "the one line shared by two bad fields is blamed" {
+  [suspect] = screen(with_error(grid(2, 3), (2, 5), ten_metres)).suspects else panic("not one")
+  expect suspect.line.ends == (2, 5) and suspect.among == 1
+  expect suspect.bad_loop.offset.extent() == 10_000 and suspect.bad_loop.allowance == 240
+}
+
+test "lines that no loop tells apart are all listed" {
+  expect listed(with_error(grid(2, 2), (2, 4), ten_metres)) == [(1, 2), (1, 3), (2, 4), (3, 4)]
+  expect listed(with_error(grid(2, 3), (1, 2), ten_metres)) == [(1, 2), (1, 4), (4, 5)]
+}
+
+test "a blunder on any line of a village is pinned down, but for the pairs at its corners" {
+  lines = grid(5, 5)
+  ends = lines[each(0..40)].ends
+  corner = [1, 5, 21, 25].first_where(stone => stone == ends.0 or stone == ends.1)
+  expected = lines
+    .map(line => line.ends)
+    .filter(other => other == ends or corner == other.0 or corner == other.1)
+  expect listed(with_error(lines, ends, ten_metres)) == expected
+}
+
+test "blunders in different parts of a village are each pinned down" {
+  var lines = grid(8, 8)
+  for ends in [(10, 11), (22, 30), (51, 52)] { lines = with_error(lines, ends, ten_metres) }
+
+  expect listed(lines) == [(10, 11), (22, 30), (51, 52)]
+}
+
+test "two blunders that cancel out in the field between them are both listed" {
+  found = listed(with_error(with_error(grid(6, 6), (15, 21), ten_metres), (16, 22), ten_metres))
+  expect found.has((15, 21)) and found.has((16, 22))
+}
+
+test "a line that's in no loop is never blamed" {
+  spur = line_of(4, 9, 5_000, 0)
+  expect not listed(with_error(grid(2, 2), (1, 2), ten_metres) + [spur]).has((4, 9))
+  expect listed([]).is_empty()
+}
+
+test "lines that are each within their allowance are all accepted" (seed: Int) {
+  var rng = random.new(seed)
+  expect listed(tangle(edit rng, 60, 100)).is_empty()
+}
+
+test "a lone blunder of any size is listed whenever it spoils a loop" (seed: Int) {
+  var rng = random.new(seed)
+  good = tangle(edit rng, 9, 100)
+  wrong = rng.choice(good) else return
+  lines = with_error(good, wrong.ends, Offset { north: rng.below(4_000) - 2_000 })
+  expect listed(lines).has(wrong.ends) == not bad_loops(lines).is_empty()
+}
+
+test "for a gross blunder, the list is just the lines shared by all the bad loops" (seed: Int) {
+  var rng = random.new(seed)
+  good = tangle(edit rng, 9, 100)
+  wrong = rng.choice(good) else return
+  lines = with_error(good, wrong.ends, ten_metres)
+  loops = bad_loops(lines)
+  shared = lines.map(line => line.ends).filter(ends => loops.all(each => each.has(ends)))
+  if loops.is_empty() { expect listed(lines).is_empty() } else { expect listed(lines) == shared }
+}
+
+test "with many errors, no bad loop is accepted and each suspect is on one" (seed: Int) {
+  var rng = random.new(seed)
+  lines = tangle(edit rng, 9, 100 + rng.below(900))
+  Screening { accepted, suspects } = screen(lines)
+  expect bad_loops(accepted).is_empty()
+  expect accepted.size + suspects.size == lines.size
+
+  loops = bad_loops(lines)
+  for suspect in suspects { expect loops.any(each => each.has(suspect.line.ends)) }
+}

@@ -1,4 +1,4 @@
-// TOKENS=name:token,… boundaries --listen HOST:PORT [--data DIR]
+// TOKENS=name:token,… boundaries --listen HOST:PORT [--data DIR] [--ratio N]
 //
 // Collects the lines that survey crews measure. README.md describes the protocol.
 import cli
@@ -9,12 +9,14 @@ import server/config
 import server/listener
 import server/saved_state
 import ./access
+import ./line { Ratio }
 import ./state { database }
 import ./talk
 
 data Options is cli.Cli {
-  listen: net.Address,  // where the crews and the supervisor connect
-  data: cli.File?,      // the folder that holds the survey (data by default)
+  listen: net.Address,   // where the crews and the supervisor connect
+  data: cli.File?,       // the folder that holds the survey (data by default)
+  ratio: Ratio = 2_000,  // a loop may miss by one part in this many
 }
 
 fn read_tokens() -> config.Tokens {
@@ -26,13 +28,13 @@ fn read_tokens() -> config.Tokens {
   tokens
 }
 
-fn serve(address: net.Address, tokens: config.Tokens) {
+fn serve(address: net.Address, tokens: config.Tokens, ratio: Ratio) {
   has_listened = listener.serve(
     address.host,
     address.port,
     talk.options,
     port => Console.line("listening on {address.line_with_port(port)}"),
-    connection => talk.handle_connection(edit connection, tokens),
+    connection => talk.handle_connection(edit connection, tokens, ratio),
     talk.send_goodbye,
   )
   if not has_listened { tasks.quit(1) }
@@ -44,6 +46,6 @@ fn main() {
   tokens = read_tokens()
   folder: Path = options.data?.path() else "data"
   with saved_state.Store = database.open_in(folder, saved_state.Options {}) {
-    database.upkeep().run(() => serve(options.listen, tokens))
+    database.upkeep().run(() => serve(options.listen, tokens, options.ratio))
   }
 }

@@ -1,4 +1,5 @@
 // These tests run the real main on a simulated network, disk and clock.
+import tasks
 import server/scenarios { checkpoint, power_loss, send_sigterm, set_disk_fault, start, write_bytes }
 
 with scenarios
@@ -28,11 +29,75 @@ fn send(connection: Str, request: Str) -> Text {
   write_bytes(connection, "{request}\n", 10s).bytes().utf8_lossy().trim_end()
 }
 
+// Two fields, each 100 m square, that lack the line between them:
+//     4 5 6
+//     1 2 3
+const outer_lines: List<Str> = [
+  "1 2 100 90",
+  "2 3 100 90",
+  "3 6 100 0",
+  "6 5 100 270",
+  "5 4 100 270",
+  "4 1 100 180",
+]
+
+fn measure_outer_lines() {
+  for reading in outer_lines { expect send("asha", "LINE {reading}").starts_with("OK ") }
+}
+
+test "a crew is told when its line closes a loop, and when the loop is bad" {
+  with_server(() => {
+    for reading in outer_lines[..5] {
+      expect send("asha", "LINE {reading}") == "OK open remeasure=0"
+    }
+
+    expect send("asha", "LINE 4 1 100.3 180") == "OK closed remeasure=0"
+    expect send("bala", "LINE 2 5 110 0") == "OK suspect remeasure=1"
+
+    // The extra 0.3 m passed in the long loop, but is too much for the western field alone.
+    expect send("bala", "LINE 2 5 100 0") == "OK suspect remeasure=4"
+    expect send("asha", "LINE 4 1 100.1 180") == "OK closed remeasure=0"
+    expect send("supervisor", "REMEASURE") == "OK 0"
+  })
+}
+
+test "the list names the line, its crew and how badly its loop missed" {
+  with_server(() => {
+    expect send("bala", "LINE 2 5 110 0") == "OK open remeasure=0"
+    measure_outer_lines()
+    expect send("supervisor", "REMEASURE") == "OK 1\n2 5 bala among=1 miss=10.000 tolerance=0.245"
+  })
+}
+
+test "crews that send at once lose no line, and the list doesn't depend on who was first" {
+  with_server(() => {
+    readings = outer_lines + ["2 5 110 0"]
+    for i in 0..readings.size { sign_in("crew-{i}", "asha") }
+
+    replies = simulate(
+      only: [],
+      () => tasks.map_index(readings.size, i => send("crew-{i}", "LINE {readings[i]}")),
+    )
+    expect replies.all(reply => reply.starts_with("OK "))
+    expect send("supervisor", "LINES").starts_with("OK 7\n")
+    expect send("supervisor", "REMEASURE") == "OK 1\n2 5 asha among=1 miss=10.000 tolerance=0.245"
+  })
+}
+
+test "the ratio sets the tolerance" {
+  scenarios.run(main, settings: arguments + ["--ratio", "10000"], () => {
+    sign_in("asha", "asha")
+    measure_outer_lines()
+    expect send("asha", "LINE 1 2 100.12 90") == "OK closed remeasure=0"
+    expect send("asha", "LINE 1 2 100.121 90") == "OK suspect remeasure=6"
+  })
+}
+
 test "a new reading replaces the last one of its line, from either end" {
   with_server(() => {
-    expect send("asha", "LINE 2 3 50 0") == "OK"
-    expect send("asha", "LINE 1 2 110 90") == "OK"
-    expect send("bala", "LINE 2 1 100 270:30:00") == "OK"
+    expect send("asha", "LINE 2 3 50 0") == "OK open remeasure=0"
+    expect send("asha", "LINE 1 2 110 90") == "OK open remeasure=0"
+    expect send("bala", "LINE 2 1 100 270:30:00") == "OK open remeasure=0"
     expect send("bala", "LINE 2 1 0 0") == "ERR distance"
     expect send("bala", "LINES") == "OK 2\n2 1 100.000 270.500000 bala\n2 3 50.000 0.000000 asha"
   })
@@ -40,7 +105,7 @@ test "a new reading replaces the last one of its line, from either end" {
 
 test "an acknowledged line survives a power failure" {
   with_server(() => {
-    expect send("asha", "LINE 1 2 100 90") == "OK"
+    expect send("asha", "LINE 1 2 100 90") == "OK open remeasure=0"
     power_loss()
     start([])
     sign_in("later", "bala")

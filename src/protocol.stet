@@ -2,7 +2,7 @@
 import ./reading { Bearing, Degrees, Distance, Metres, Reading, Stone }
 import ./rejection { Rejection }
 
-pub type Request = line(Reading) | lines
+pub type Request = line(Reading) | lines | remeasure
 
 // Returns the token in a connection's first request.
 pub fn parse_hello(line: [u8]) -> Text {
@@ -19,6 +19,7 @@ pub fn parse(line: [u8]) -> Request {
   match verb {
     "LINE" => :line(parse_reading(args))
     "LINES" => without_args(args, :lines)
+    "REMEASURE" => without_args(args, :remeasure)
     else => fail Rejection.unknown
   }
 }

@@ -7,4 +7,5 @@ pub type Rejection =
   | stone     // A stone's number is malformed or out of range, or is given twice.
   | distance  // The distance is malformed or out of range.
   | bearing   // The bearing is malformed or out of range.
+  | missing   // There's no such line.
   | full      // The survey has as many lines as it can hold.

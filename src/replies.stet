@@ -1,5 +1,7 @@
 // The text of the replies.
-import ./state { Measured }
+import ./reading { Ends, Metres }
+import ./rejection { Rejection }
+import ./survey { Survey }
 
 fn listing(rows: [Text]) -> Text {
   var text = "OK {rows.size}"
@@ -8,9 +10,27 @@ fn listing(rows: [Text]) -> Text {
   text
 }
 
-pub fn lines(measured: [Measured]) -> Text {
-  listing(measured.map(line => {
+fn metres(mm: Int) -> Metres { Metres.units(mm) }
+
+pub fn lines(survey: Survey) -> Text {
+  listing(survey.lines.map(line => {
     reading = line.latest
     "{reading.from} {reading.to} {reading.distance} {reading.bearing} {line.crew}"
+  }))
+}
+
+// What a crew is told about the line that it has just sent.
+pub fn verdict(survey: Survey, ends: Ends) -> Text {
+  screening = survey.screen()
+  standing = screening.standing(ends) else fail Rejection.missing
+  "OK {standing.name} remeasure={screening.suspects().size}"
+}
+
+pub fn remeasure(survey: Survey) -> Text {
+  listing(survey.screen().suspects().map(suspect => {
+    (from, to) = suspect.line.ends
+    miss = metres(suspect.bad_loop.offset.extent())
+    evidence = "among={suspect.among} miss={miss} tolerance={metres(suspect.bad_loop.allowance)}"
+    "{from} {to} {survey.crew_of((from, to))} {evidence}"
   }))
 }

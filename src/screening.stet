@@ -3,23 +3,56 @@ import ./blame
 import ./fit { Fit }
 import ./geometry { Offset }
 import ./line { Line, Walk }
-import ./network { Network, walk_along }
+import ./network { Link, Network, Node, walk_along }
+import ./reading { Ends }
 
 // A line to measure again. It's one of `among` lines that could be why `bad_loop` doesn't close.
 pub data Suspect { line: Line, among: Size, bad_loop: Walk }
 
-// Both lists keep the order that the lines came in. Every loop of accepted lines closes.
-pub data Screening { accepted: List<Line>, suspects: List<Suspect> }
+// Each line is either accepted or suspect, and every loop of accepted lines closes.
+pub type Screening { network: Network, suspicions: List<Suspect?> }
 
 pub fn screen(take lines: List<Line>) -> Screening {
   network = Network(lines)
   suspicions = find_suspects(network)
-  var accepted = List<Line>(), suspects = List<Suspect>()
-  for index, line in network.lines {
-    if suspicions[index] is some(suspect) { suspects.push(suspect) } else { accepted.push(line) }
+  Screening { network, suspicions }
+}
+
+pub fn Screening.accepted(self) -> List<Line> {
+  var accepted = List<Line>()
+  for index, line in @network.lines {
+    if @suspicions[index] is none { accepted.push(line) }
   }
 
-  Screening { accepted, suspects }
+  accepted
+}
+
+pub fn Screening.suspects(self) -> List<Suspect> { @suspicions.filter_map(suspicion => suspicion) }
+
+pub type Standing =
+  | open     // It's in no loop of accepted lines, so nothing has checked it.
+  | closed   // It's in such a loop.
+  | suspect  // It has to be measured again.
+
+// Returns none if there's no such line.
+pub fn Screening.standing(self, ends: Ends) -> Standing? {
+  index = try @network.lines.find_where(line => line.ends == ends)
+  if @suspicions[index] is not none { return :suspect }
+  if @has_way_around(@network.links[index]) { :closed } else { :open }
+}
+
+fn Screening.has_way_around(self, direct: Link) -> Bool {
+  var queue = Deque<Node>(), is_reached = List.filled(@network.stones.size, false)
+  queue.push_back(direct.from)
+  while queue.pop_front() is some(node) {
+    for link in @network.exits[node] {
+      if link.line == direct.line or @suspicions[link.line] is not none { continue }
+      if link.to == direct.to { return true }
+      if not replace(edit is_reached[link.to], true) { queue.push_back(link.to) }
+    }
+  }
+
+  false
 }
 
 // Returns an entry for each line.

@@ -1,15 +1,14 @@
 import random
-import ./reading { Ends }
 import ./villages { bad_loops, grid, line_of, tangle, with_error }
 
 const ten_metres = Offset { east: 10_000 }
 
 fn listed(take lines: List<Line>) -> List<Ends> {
-  screen(lines).suspects.map(suspect => suspect.line.ends)
+  screen(lines).suspects().map(suspect => suspect.line.ends)
 }
 
 test "the one line shared by two bad fields is blamed" {
-  [suspect] = screen(with_error(grid(2, 3), (2, 5), ten_metres)).suspects else panic("not one")
+  [suspect] = screen(with_error(grid(2, 3), (2, 5), ten_metres)).suspects() else panic("not one")
   expect suspect.line.ends == (2, 5) and suspect.among == 1
   expect suspect.bad_loop.offset.extent() == 10_000 and suspect.bad_loop.allowance == 240
 }
@@ -47,6 +46,15 @@ test "a line that's in no loop is never blamed" {
   expect listed([]).is_empty()
 }
 
+test "a line only counts as closed in a loop of accepted lines" {
+  screening = screen(with_error(grid(2, 4), (1, 2), ten_metres) + [line_of(8, 9, 5_000, 0)])
+  expect screening.standing((1, 2)) == :suspect
+  expect screening.standing((2, 3)) == :closed
+  expect screening.standing((8, 9)) == :open
+  expect screening.standing((1, 9)) is none
+  expect screen(with_error(grid(2, 3), (2, 5), ten_metres)).standing((1, 2)) == :closed
+}
+
 test "lines that are each within their allowance are all accepted" (seed: Int) {
   var rng = random.new(seed)
   expect listed(tangle(edit rng, 60, 100)).is_empty()
@@ -73,7 +81,8 @@ test "for a gross blunder, the list is just the lines shared by all the bad loop
 test "with many errors, no bad loop is accepted and each suspect is on one" (seed: Int) {
   var rng = random.new(seed)
   lines = tangle(edit rng, 9, 100 + rng.below(900))
-  Screening { accepted, suspects } = screen(lines)
+  screening = screen(lines)
+  (accepted, suspects) = (screening.accepted(), screening.suspects())
   expect bad_loops(accepted).is_empty()
   expect accepted.size + suspects.size == lines.size
 

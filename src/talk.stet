@@ -1,14 +1,17 @@
 // Handles one connection. A write gets its reply only once it's on disk.
+import cores
 import error
 import net
 import server/config
 import server/listener
 import server/rules
 import ./access { Caller }
+import ./line { Ratio }
 import ./protocol { Request }
 import ./rejection { Rejection }
 import ./replies
 import ./state { database, State }
+import ./survey { Survey }
 
 const max_request_size = 4_096
 
@@ -18,7 +21,11 @@ pub const options: listener.Options = listener.Options {
   shutdown_timeout: 10s,
 }
 
-pub fn handle_connection(edit connection: listener.Connection, tokens: config.Tokens) {
+pub fn handle_connection(
+  edit connection: listener.Connection,
+  tokens: config.Tokens,
+  ratio: Ratio,
+) {
   connection.mark_idle()
   hello = connection.read_line(max_request_size)
   caller = access.sign_in(connection.socket, protocol.parse_hello(hello), tokens) catch reason {
@@ -28,8 +35,8 @@ pub fn handle_connection(edit connection: listener.Connection, tokens: config.To
   connection.send("OK {caller.name}\n")
   loop {
     connection.mark_idle()
-    line = connection.read_line(max_request_size)
-    reply = respond(caller, protocol.parse(line)) catch e {
+    request = connection.read_line(max_request_size)
+    reply = respond(caller, protocol.parse(request), ratio) catch e {
       match e {
         // The client may be speaking another protocol, so its later lines mustn't run as commands.
         Rejection(:unknown) => return connection.send("ERR unknown\n")
@@ -53,14 +60,21 @@ pub fn send_goodbye(socket: net.Conn, reason: listener.EndReason) {
   }
 }
 
-fn respond(caller: Caller, request: Request) -> Text {
+fn respond(caller: Caller, request: Request, ratio: Ratio) -> Text {
   match request {
     :line(reading) => {
       save(state => state.record(caller.name, reading))
-      "OK"
+      report(ratio, survey => replies.verdict(survey, reading.ends()))
     }
-    :lines => replies.lines(database.state().all_lines())
+    :lines => report(ratio, replies.lines)
+    :remeasure => report(ratio, replies.remeasure)
   }
+}
+
+// Works on a copy of what's saved, on another thread, so that other crews don't have to wait.
+fn report(ratio: Ratio, write: pure fn(Survey) -> Text fails Rejection uses nothing) -> Text {
+  survey = Survey(database.state(), ratio)
+  cores.compute(() => write(survey)) else fail Rejection.busy
 }
 
 // Makes a change, and waits until it's on disk. If it's rejected, none of it is kept.

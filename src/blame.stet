@@ -21,9 +21,11 @@ pub fn suspects(network: Network, is_set_aside: [Bool], bad_loop: [Link]) -> Lis
     places.retain(at => (detour.from <= at < detour.to) == rest_closes)
   }
 
-  // The detours only contradict each other if blunders cancel out, and then they clear nothing.
-  if places.is_empty() { return bad_loop.map(link => link.line) }
-  places.map(at => bad_loop[at].line)
+  // Blunders that cancel out can clear every line, or point at good ones. If those have since been
+  // confirmed, sending a crew back to just them would never end, so the whole loop is suspect.
+  shared = places.map(at => bad_loop[at].line)
+  if shared.any(index => not network.lines[index].is_confirmed) { return shared }
+  bad_loop.map(link => link.line)
 }
 
 fn without(whole: Walk, part: Walk) -> Walk {

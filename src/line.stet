@@ -23,10 +23,18 @@ pub fn Walk.reversed(self) -> Walk {
 // Whether a walk around a loop comes back to its start, within the tolerance.
 pub fn Walk.closes(self) -> Bool { @offset.extent() <= @allowance }
 
-// `walk` leads from the first of its ends to the second.
-pub data Line { ends: Ends, walk: Walk }
+// `walk` leads from the first of its ends to the second. A line is confirmed if its last two
+// readings agree.
+pub data Line { ends: Ends, walk: Walk, is_confirmed: Bool = false }
 
-pub fn of(reading: Reading, ratio: Ratio) -> Line {
+pub fn of(latest: Reading, ratio: Ratio, previous: Reading? = none) -> Line {
+  walk = walk_of(latest, ratio)
+  is_confirmed =
+    previous is some(earlier) and walk.then(walk_of(earlier, ratio).reversed()).closes()
+  Line { ends: latest.ends(), walk, is_confirmed }
+}
+
+fn walk_of(reading: Reading, ratio: Ratio) -> Walk {
   length = reading.distance.units
   angle = (F64(reading.bearing.units) / 1e6).to_radians()
   offset = Offset {
@@ -35,10 +43,7 @@ pub fn of(reading: Reading, ratio: Ratio) -> Line {
   }
 
   walk = Walk { offset, allowance: base_allowance_mm + length / ratio }
-  Line {
-    ends: reading.ends(),
-    walk: if reading.from < reading.to { walk } else { walk.reversed() },
-  }
+  if reading.from < reading.to { walk } else { walk.reversed() }
 }
 
 pub fn whole_mm(mm: F64) -> Int {

@@ -28,3 +28,10 @@ test "a loop closes at its tolerance, and not a millimetre past it" {
   expect not Walk { offset: Offset { north: 61 * sign }, allowance: 60 }.closes()
   expect not Walk { offset: Offset { east: 61 * sign }, allowance: 60 }.closes()
 }
+
+test "a line is confirmed if it would close a loop with its previous reading" {
+  latest = Reading { from: 1, to: 2, distance: 100, bearing: 0 }
+  expect not of(latest, 2_000).is_confirmed
+  expect of(latest, 2_000, Reading { from: 2, to: 1, distance: 100.12, bearing: 180 }).is_confirmed
+  expect not of(latest, 2_000, Reading { ..latest, distance: 100.121 }).is_confirmed
+}

@@ -69,6 +69,22 @@ test "the list names the line, its crew and how badly its loop missed" {
   })
 }
 
+test "if the blamed line is confirmed, the search widens to its loop" {
+  with_server(() => {
+    // These two blunders cancel out around the edge, so they look like one in the middle.
+    measure_outer_lines()
+    for reading in ["1 4 110 0", "3 6 110 0"] { _ = send("asha", "LINE {reading}") }
+
+    expect send("asha", "LINE 2 5 100 0") == "OK suspect remeasure=1"
+    expect send("asha", "LINE 2 5 100 0") == "OK suspect remeasure=1"  // This is only a retry.
+    expect send("bala", "LINE 5 2 100.01 180") == "OK suspect remeasure=4"
+
+    list = send("supervisor", "REMEASURE").lines()
+    expect list.has("1 4 asha among=4 miss=9.990 tolerance=0.245")
+    expect list.has("2 5 bala among=4 miss=9.990 tolerance=0.245 confirmed")
+  })
+}
+
 test "crews that send at once lose no line, and the list doesn't depend on who was first" {
   with_server(() => {
     readings = outer_lines + ["2 5 110 0"]

@@ -31,6 +31,7 @@ pub fn remeasure(survey: Survey) -> Text {
     (from, to) = suspect.line.ends
     miss = metres(suspect.bad_loop.offset.extent())
     evidence = "among={suspect.among} miss={miss} tolerance={metres(suspect.bad_loop.allowance)}"
-    "{from} {to} {survey.crew_of((from, to))} {evidence}"
+    note = if suspect.line.is_confirmed { " confirmed" } else { "" }
+    "{from} {to} {survey.crew_of((from, to))} {evidence}{note}"
   }))
 }

@@ -89,3 +89,27 @@ test "with many errors, no bad loop is accepted and each suspect is on one" (see
   loops = bad_loops(lines)
   for suspect in suspects { expect loops.any(each => each.has(suspect.line.ends)) }
 }
+
+test "measuring what's listed again always gets rid of the bad loops" (seed: Int) {
+  var rng = random.new(seed)
+  truth = grid(6, 6)
+  var lines = copy truth
+
+  // Blunders of one size often cancel out, which is the hardest case.
+  for _ in 0..1 + rng.below(12) {
+    error = Offset { east: if rng.chance(0.5) { 10_000 } else { -10_000 } }
+    lines = with_error(lines, truth[rng.below(truth.size)].ends, error)
+  }
+
+  loop {
+    to_measure = listed(lines)
+    if to_measure.is_empty() { break }
+    before = copy lines
+    for index, edit line in lines {
+      if not to_measure.has(line.ends) { continue }
+      line = Line { ..truth[index], is_confirmed: line.walk == truth[index].walk }
+    }
+
+    expect lines != before
+  }
+}

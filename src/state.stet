@@ -6,7 +6,8 @@ import ./rejection { Rejection }
 
 const max_lines = 50_000
 
-pub data Measured { crew: Text, latest: Reading }
+// Only the latest reading is used, and `crew` sent it. The one before may confirm it.
+pub data Measured { crew: Text, latest: Reading, previous: Reading? = none }
 
 pub type State { lines: store.Table<Ends, Measured> = store.Table(max_rows: max_lines) }
 
@@ -21,8 +22,12 @@ pub State is saved_state.Stored {
 // A reading replaces any earlier one of the same line.
 pub fn State.record(edit self, crew: Str, reading: Reading) {
   ends = reading.ends()
-  if @lines.size() >= max_lines and not @lines.has(ends) { fail Rejection.full }
-  @lines.put(ends, Measured { crew, latest: reading })
+  earlier = @lines.get(ends)
+  if earlier is none and @lines.size() >= max_lines { fail Rejection.full }
+
+  // A crew that lost its reply sends the same again, and that mustn't count as a confirmation.
+  if earlier is some(same) and same.crew == crew and same.latest == reading { return }
+  @lines.put(ends, Measured { crew, latest: reading, previous: earlier?.latest })
 }
 
 // They're in the order of their ends, whatever order they arrived in.

@@ -12,7 +12,7 @@ pub fn Survey.new(state: State, ratio: Ratio) -> Survey {
 }
 
 pub fn Survey.screen(self) -> Screening {
-  screening.screen(@lines.map(measured => line.of(measured.latest, @ratio)))
+  screening.screen(@lines.map(measured => line.of(measured.latest, @ratio, measured.previous)))
 }
 
 pub fn Survey.crew_of(self, ends: Ends) -> Str {

@@ -85,6 +85,25 @@ test "if the blamed line is confirmed, the search widens to its loop" {
   })
 }
 
+test "a small error is spread around its loop, and a blunder moves no stone" {
+  with_server(() => {
+    measure_outer_lines()
+    expect send("asha", "LINE 1 2 100.06 90") == "OK closed remeasure=0"
+    expected = """
+      OK 6
+      1 0.000 0.000 origin=1
+      2 0.000 100.050 origin=1
+      3 0.000 200.040 origin=1
+      4 100.000 0.010 origin=1
+      5 100.000 100.020 origin=1
+      6 100.000 200.030 origin=1
+      """
+    expect send("supervisor", "STONES") == expected
+    expect send("bala", "LINE 2 5 110 0") == "OK suspect remeasure=1"
+    expect send("supervisor", "STONES") == expected
+  })
+}
+
 test "crews that send at once lose no line, and the list doesn't depend on who was first" {
   with_server(() => {
     readings = outer_lines + ["2 5 110 0"]

@@ -2,7 +2,7 @@
 import ./reading { Bearing, Degrees, Distance, Metres, Reading, Stone }
 import ./rejection { Rejection }
 
-pub type Request = line(Reading) | lines | remeasure
+pub type Request = line(Reading) | lines | remeasure | stones
 
 // Returns the token in a connection's first request.
 pub fn parse_hello(line: [u8]) -> Text {
@@ -20,6 +20,7 @@ pub fn parse(line: [u8]) -> Request {
     "LINE" => :line(parse_reading(args))
     "LINES" => without_args(args, :lines)
     "REMEASURE" => without_args(args, :remeasure)
+    "STONES" => without_args(args, :stones)
     else => fail Rejection.unknown
   }
 }

@@ -35,3 +35,9 @@ pub fn remeasure(survey: Survey) -> Text {
     "{from} {to} {survey.crew_of((from, to))} {evidence}{note}"
   }))
 }
+
+pub fn stones(survey: Survey) -> Text {
+  listing(survey.plan().spots.map((stone, spot) => {
+    "{stone} {metres(spot.position.north)} {metres(spot.position.east)} origin={spot.origin}"
+  }))
+}

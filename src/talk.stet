@@ -68,6 +68,7 @@ fn respond(caller: Caller, request: Request, ratio: Ratio) -> Text {
     }
     :lines => report(ratio, replies.lines)
     :remeasure => report(ratio, replies.remeasure)
+    :stones => report(ratio, replies.stones)
   }
 }
 

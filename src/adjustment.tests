@@ -4,7 +4,7 @@ import ./screening
 import ./villages { grid, line_of, tangle, with_error }
 
 fn position(plan: Plan, stone: Stone) -> Offset {
-  plan.spots.get(stone)?.position else panic("the stone isn't on the plan")
+  plan.position(stone) else panic("the stone isn't on the plan")
 }
 
 fn correction(plan: Plan, line: Line) -> Offset {

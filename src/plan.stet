@@ -20,6 +20,10 @@ pub fn Plan.new(take spots: Map<Stone, Spot>, lines: [Line]) -> Plan {
   Plan { spots, walks }
 }
 
+pub fn Plan.has_line(self, ends: Ends) -> Bool { @walks.has(ends) }
+
+pub fn Plan.position(self, stone: Stone) -> Offset? { @spots.get(stone)?.position }
+
 fn fits(spots: Map<Stone, Spot>, ends: Ends, walk: Walk) -> Bool {
   from = spots.get(ends.0) else return false
   to = spots.get(ends.1) else return false

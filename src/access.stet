@@ -4,11 +4,16 @@ import server/auth_throttle
 import server/config
 import ./rejection { Rejection }
 
+const max_name_size = 64
+
 pub type Caller { pub readonly name: Text }
+
+pub fn Caller.is_supervisor(self) -> Bool { @name == "supervisor" }
 
 // Names appear as single words in replies.
 pub fn is_usable_name(name: Str) -> Bool {
-  not name.is_empty() and name.chars.all(c => not c.is_space() and not c.is_unsafe_to_print())
+  1 <= name.size <= max_name_size
+    and name.chars.all(c => not c.is_space() and not c.is_unsafe_to_print())
 }
 
 pub fn sign_in(socket: net.Conn, token: Str, tokens: config.Tokens) -> Caller {

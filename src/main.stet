@@ -22,7 +22,7 @@ data Options is cli.Cli {
 fn read_tokens() -> config.Tokens {
   tokens = config.tokens_from_env("TOKENS")
   if not tokens.names().all(name => access.is_usable_name(name)) {
-    fail config.exit_error(2, "each name in TOKENS has to be one word")
+    fail config.exit_error(2, "each name in TOKENS has to be one word of up to 64 bytes")
   }
 
   tokens

@@ -104,6 +104,54 @@ test "a small error is spread around its loop, and a blunder moves no stone" {
   })
 }
 
+fn name_fields() {
+  for request in ["FIELD west 1 2 5 4", "FIELD east 2 3 6 5"] {
+    expect send("supervisor", request) == "OK"
+  }
+}
+
+test "fields get their areas only when the line between them is measured well" {
+  with_server(() => {
+    name_fields()
+    measure_outer_lines()
+    for (reading, standing) in [("1 2 100 90", "unmeasured"), ("2 5 110 0", "suspect")] {
+      _ = send("bala", "LINE {reading}")
+      expect send("supervisor", "AREAS") == "OK 2\neast open\nwest open"
+      expect send("asha", "SIDES west")
+        == "OK 4\n1 2 closed\n2 5 {standing}\n4 5 closed\n1 4 closed"
+      expect send("asha", "CORNERS west") == "ERR open"
+    }
+
+    expect send("bala", "LINE 2 5 100 0") == "OK closed remeasure=0"
+    expect send("supervisor", "AREAS") == "OK 2\neast closed 10000.00\nwest closed 10000.00"
+
+    // A bad reading takes the areas away again.
+    expect send("bala", "LINE 2 5 100 3") == "OK suspect remeasure=1"
+    expect send("supervisor", "AREAS") == "OK 2\neast open\nwest open"
+  })
+}
+
+test "neighbors share the adjusted coordinates of their stones" {
+  with_server(() => {
+    name_fields()
+    measure_outer_lines()
+    expect send("bala", "LINE 2 5 100.05 0") == "OK closed remeasure=0"
+    expect send("asha", "CORNERS west")
+      == "OK 4\n1 0.000 0.000\n2 -0.010 100.000\n5 100.020 100.000\n4 100.010 0.000"
+    expect send("asha", "CORNERS east")
+      == "OK 4\n2 -0.010 100.000\n3 0.000 200.000\n6 100.010 200.000\n5 100.020 100.000"
+    expect send("asha", "AREAS") == "OK 2\neast closed 10002.00\nwest closed 10002.00"
+  })
+}
+
+test "only the supervisor names fields" {
+  with_server(() => {
+    expect send("asha", "FIELD mine 1 2 3") == "ERR denied"
+    expect send("asha", "AREAS") == "OK 0"
+    expect send("asha", "{each("SIDES", "CORNERS")} mine") == "ERR missing"
+  })
+}
+
 test "crews that send at once lose no line, and the list doesn't depend on who was first" {
   with_server(() => {
     readings = outer_lines + ["2 5 110 0"]

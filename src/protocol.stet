@@ -1,8 +1,15 @@
 // Reads requests, which README.md describes.
+import ./access
+import ./field { Field }
 import ./reading { Bearing, Degrees, Distance, Metres, Reading, Stone }
 import ./rejection { Rejection }
 
-pub type Request = line(Reading) | lines | remeasure | stones
+pub type Request = line(Reading) | order(Order) | query(Query)
+
+// A change that only the supervisor may make.
+pub type Order = put_field(name: Text, field: Field)
+
+pub type Query = lines | remeasure | stones | areas | sides(name: Text) | corners(name: Text)
 
 // Returns the token in a connection's first request.
 pub fn parse_hello(line: [u8]) -> Text {
@@ -18,16 +25,38 @@ pub fn parse(line: [u8]) -> Request {
   args = words[1..]
   match verb {
     "LINE" => :line(parse_reading(args))
+    "FIELD" => :order(parse_field(args))
     "LINES" => without_args(args, :lines)
     "REMEASURE" => without_args(args, :remeasure)
     "STONES" => without_args(args, :stones)
+    "AREAS" => without_args(args, :areas)
+    "SIDES" => :query(:sides(only_name(args)))
+    "CORNERS" => :query(:corners(only_name(args)))
     else => fail Rejection.unknown
   }
 }
 
-fn without_args(args: [Str], take request: Request) -> Request {
+fn without_args(args: [Str], take query: Query) -> Request {
   if not args.is_empty() { fail Rejection.args }
-  request
+  :query(query)
+}
+
+fn only_name(args: [Str]) -> Text {
+  [name] = args else fail Rejection.args
+  parse_name(name)
+}
+
+fn parse_name(word: Str) -> Text {
+  if not access.is_usable_name(word) { fail Rejection.name }
+  word
+}
+
+fn parse_field(args: [Str]) -> Order {
+  name = parse_name(args.first() else fail Rejection.args)
+  stones = args[1..].map(word => parse_stone(word))
+  if not (3 <= stones.size <= field.max_corners) { fail Rejection.corners }
+  if Set.of(stones).size != stones.size { fail Rejection.stone }
+  :put_field(name, Field { stones })
 }
 
 fn parse_reading(words: [Str]) -> Reading {

@@ -26,6 +26,20 @@ test "a bad bearing is refused" {
   expect parse("LINE 1 2 10 {word}") fails :bearing
 }
 
+test "a field has a name and at least three different stones" {
+  expect parse("FIELD ४२/१ 7 3 9") == :order(:put_field("४२/१", Field { stones: [7, 3, 9] }))
+  expect parse("FIELD") fails :args
+  expect parse("FIELD a 1 2") fails :corners
+  expect parse("FIELD a 1 2 3 1") fails :stone
+  expect parse("FIELD {each("a".repeat(65), "a\u{1b}b")} 1 2 3") fails :name
+}
+
+test "a field can have 200 corners" {
+  stones = List.filled_by(200, at => "{at + 1}").join(" ")
+  expect parse("FIELD a {stones}") is :order(_)
+  expect parse("FIELD a {stones} 201") fails :corners
+}
+
 test "no request makes the parser panic" (words: List<Text>, bytes: List<u8>) {
   _ = parse(bytes) catch _ {}
   _ = parse("LINE 1 2 {words.join(" ")}") catch _ {}

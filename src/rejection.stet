@@ -3,9 +3,13 @@ pub type Rejection =
   | unknown   // There's no such command.
   | token     // The first request wasn't HELLO with a valid token.
   | busy      // The server can't take this now, but may later.
+  | denied    // Only the supervisor may do that.
   | args      // It has the wrong number of arguments.
   | stone     // A stone's number is malformed or out of range, or is given twice.
   | distance  // The distance is malformed or out of range.
   | bearing   // The bearing is malformed or out of range.
-  | missing   // There's no such line.
-  | full      // The survey has as many lines as it can hold.
+  | name      // The field's name is too long, or has a character that can't be printed.
+  | corners   // The field has too few corners, or too many.
+  | missing   // There's no such line or field.
+  | open      // The field's boundary hasn't closed.
+  | full      // The survey has as many lines or fields as it can hold.

@@ -1,4 +1,6 @@
 // The text of the replies.
+import ./field { Field }
+import ./geometry { Offset }
 import ./reading { Ends, Metres }
 import ./rejection { Rejection }
 import ./survey { Survey }
@@ -11,6 +13,17 @@ fn listing(rows: [Text]) -> Text {
 }
 
 fn metres(mm: Int) -> Metres { Metres.units(mm) }
+
+fn coordinates(position: Offset) -> Text { "{metres(position.north)} {metres(position.east)}" }
+
+type SquareMetres = Decimal(2)
+
+// Rounds to the nearest hundredth, which is 10,000 square millimetres.
+fn square_metres(double_area: i128) -> SquareMetres {
+  SquareMetres.units(Int((double_area + 10_000) / 20_000))
+}
+
+expect square_metres(2_009_999) == 1.00 and square_metres(2_010_000) == 1.01
 
 pub fn lines(survey: Survey) -> Text {
   listing(survey.lines.map(line => {
@@ -37,7 +50,27 @@ pub fn remeasure(survey: Survey) -> Text {
 }
 
 pub fn stones(survey: Survey) -> Text {
-  listing(survey.plan().spots.map((stone, spot) => {
-    "{stone} {metres(spot.position.north)} {metres(spot.position.east)} origin={spot.origin}"
+  listing(survey.plan().spots
+    .map((stone, spot) => { "{stone} {coordinates(spot.position)} origin={spot.origin}" }))
+}
+
+pub fn areas(survey: Survey, fields: [(Text, Field)]) -> Text {
+  plan = survey.plan()
+  listing(fields.map(((name, field)) => match field.status(plan) {
+    :open => "{name} open"
+    :crossed => "{name} crossed"
+    :closed(double_area) => "{name} closed {square_metres(double_area)}"
   }))
+}
+
+pub fn sides(survey: Survey, field: Field) -> Text {
+  screening = survey.screen()
+  listing(field.sides().map(ends => {
+    "{ends.0} {ends.1} {screening.standing(ends)?.name else "unmeasured"}"
+  }))
+}
+
+pub fn corners(survey: Survey, field: Field) -> Text {
+  positions = field.corners(survey.plan()) else fail Rejection.open
+  listing(List.filled_by(positions.size, at => "{field.stones[at]} {coordinates(positions[at])}"))
 }

@@ -1,15 +1,20 @@
 // What's saved, which is only what people have sent. All else is worked out from it when needed.
 import server/saved_state
 import server/store
+import ./field { Field }
 import ./reading { Ends, Reading }
 import ./rejection { Rejection }
 
 const max_lines = 50_000
+const max_fields = 20_000
 
 // Only the latest reading is used, and `crew` sent it. The one before may confirm it.
 pub data Measured { crew: Text, latest: Reading, previous: Reading? = none }
 
-pub type State { lines: store.Table<Ends, Measured> = store.Table(max_rows: max_lines) }
+pub type State {
+  lines: store.Table<Ends, Measured> = store.Table(max_rows: max_lines),
+  fields: store.Table<Text, Field> = store.Table(max_rows: max_fields),
+}
 
 pub State is store.Tables
 
@@ -32,3 +37,12 @@ pub fn State.record(edit self, crew: Str, reading: Reading) {
 
 // They're in the order of their ends, whatever order they arrived in.
 pub fn State.all_lines(self) -> List<Measured> { @lines.all().values() }
+
+pub fn State.put_field(edit self, name: Str, take field: Field) {
+  if @fields.size() >= max_fields and not @fields.has(name) { fail Rejection.full }
+  @fields.put(name, field)
+}
+
+pub fn State.field(self, name: Str) -> Field { @fields.get(name) else fail Rejection.missing }
+
+pub fn State.all_fields(self) -> List<(Text, Field)> { @fields.all().to_list() }

@@ -7,7 +7,7 @@ import server/listener
 import server/rules
 import ./access { Caller }
 import ./line { Ratio }
-import ./protocol { Request }
+import ./protocol { Order, Query, Request }
 import ./rejection { Rejection }
 import ./replies
 import ./state { database, State }
@@ -64,17 +64,46 @@ fn respond(caller: Caller, request: Request, ratio: Ratio) -> Text {
   match request {
     :line(reading) => {
       save(state => state.record(caller.name, reading))
-      report(ratio, survey => replies.verdict(survey, reading.ends()))
+      report(Survey(database.state(), ratio), survey => replies.verdict(survey, reading.ends()))
     }
-    :lines => report(ratio, replies.lines)
-    :remeasure => report(ratio, replies.remeasure)
-    :stones => report(ratio, replies.stones)
+    :order(order) => {
+      if not caller.is_supervisor() { fail Rejection.denied }
+      save(state => carry_out(edit state, order))
+      "OK"
+    }
+    :query(query) => answer(database.state(), query, ratio)
   }
 }
 
-// Works on a copy of what's saved, on another thread, so that other crews don't have to wait.
-fn report(ratio: Ratio, write: pure fn(Survey) -> Text fails Rejection uses nothing) -> Text {
-  survey = Survey(database.state(), ratio)
+fn carry_out(edit state: State, order: Order) {
+  match order {
+    :put_field(name, field) => state.put_field(name, field)
+  }
+}
+
+fn answer(state: State, query: Query, ratio: Ratio) -> Text {
+  now = Survey(state, ratio)
+  match query {
+    :lines => report(now, replies.lines)
+    :remeasure => report(now, replies.remeasure)
+    :stones => report(now, replies.stones)
+    :areas => {
+      fields = state.all_fields()
+      report(now, survey => replies.areas(survey, fields))
+    }
+    :sides(name) => {
+      field = state.field(name)
+      report(now, survey => replies.sides(survey, field))
+    }
+    :corners(name) => {
+      field = state.field(name)
+      report(now, survey => replies.corners(survey, field))
+    }
+  }
+}
+
+// Works on another thread, so that other crews don't have to wait.
+fn report(survey: Survey, write: pure fn(Survey) -> Text fails Rejection uses nothing) -> Text {
   cores.compute(() => write(survey)) else fail Rejection.busy
 }
 

@@ -152,6 +152,31 @@ test "only the supervisor names fields" {
   })
 }
 
+test "the supervisor can drop a line to a misread stone" {
+  with_server(() => {
+    measure_outer_lines()
+    expect send("bala", "LINE 2 6 100 0") == "OK suspect remeasure=1"
+    expect send("bala", "DROP LINE 6 2") == "ERR denied"
+    expect send("supervisor", "DROP LINE 6 2") == "OK"
+    expect send("supervisor", "DROP LINE 6 2") == "ERR missing"
+    expect send("supervisor", "REMEASURE") == "OK 0"
+  })
+}
+
+test "dropping a side opens its field, and dropping a field leaves its lines" {
+  with_server(() => {
+    name_fields()
+    measure_outer_lines()
+    expect send("bala", "LINE 2 5 100 0") == "OK closed remeasure=0"
+    expect send("supervisor", "DROP LINE 1 2") == "OK"
+    expect send("supervisor", "AREAS") == "OK 2\neast closed 10000.00\nwest open"
+    expect send("supervisor", "DROP FIELD east") == "OK"
+    expect send("supervisor", "DROP FIELD east") == "ERR missing"
+    expect send("supervisor", "AREAS") == "OK 1\nwest open"
+    expect send("supervisor", "LINES").starts_with("OK 6\n")
+  })
+}
+
 test "crews that send at once lose no line, and the list doesn't depend on who was first" {
   with_server(() => {
     readings = outer_lines + ["2 5 110 0"]

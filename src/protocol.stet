@@ -1,13 +1,13 @@
 // Reads requests, which README.md describes.
 import ./access
 import ./field { Field }
-import ./reading { Bearing, Degrees, Distance, Metres, Reading, Stone }
+import ./reading { Bearing, Degrees, Distance, Ends, Metres, Reading, Stone }
 import ./rejection { Rejection }
 
 pub type Request = line(Reading) | order(Order) | query(Query)
 
 // A change that only the supervisor may make.
-pub type Order = put_field(name: Text, field: Field)
+pub type Order = put_field(name: Text, field: Field) | drop_field(name: Text) | drop_line(Ends)
 
 pub type Query = lines | remeasure | stones | areas | sides(name: Text) | corners(name: Text)
 
@@ -26,6 +26,7 @@ pub fn parse(line: [u8]) -> Request {
   match verb {
     "LINE" => :line(parse_reading(args))
     "FIELD" => :order(parse_field(args))
+    "DROP" => :order(parse_drop(args))
     "LINES" => without_args(args, :lines)
     "REMEASURE" => without_args(args, :remeasure)
     "STONES" => without_args(args, :stones)
@@ -57,6 +58,14 @@ fn parse_field(args: [Str]) -> Order {
   if not (3 <= stones.size <= field.max_corners) { fail Rejection.corners }
   if Set.of(stones).size != stones.size { fail Rejection.stone }
   :put_field(name, Field { stones })
+}
+
+fn parse_drop(args: [Str]) -> Order {
+  match args {
+    ["FIELD", name] => :drop_field(parse_name(name))
+    ["LINE", a, b] => :drop_line(reading.ends_of(parse_stone(a), parse_stone(b)))
+    else => fail Rejection.args
+  }
 }
 
 fn parse_reading(words: [Str]) -> Reading {

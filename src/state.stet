@@ -35,12 +35,22 @@ pub fn State.record(edit self, crew: Str, reading: Reading) {
   @lines.put(ends, Measured { crew, latest: reading, previous: earlier?.latest })
 }
 
+pub fn State.drop_line(edit self, ends: Ends) {
+  if not @lines.has(ends) { fail Rejection.missing }
+  @lines.remove(ends)
+}
+
 // They're in the order of their ends, whatever order they arrived in.
 pub fn State.all_lines(self) -> List<Measured> { @lines.all().values() }
 
 pub fn State.put_field(edit self, name: Str, take field: Field) {
   if @fields.size() >= max_fields and not @fields.has(name) { fail Rejection.full }
   @fields.put(name, field)
+}
+
+pub fn State.drop_field(edit self, name: Str) {
+  if not @fields.has(name) { fail Rejection.missing }
+  @fields.remove(name)
 }
 
 pub fn State.field(self, name: Str) -> Field { @fields.get(name) else fail Rejection.missing }

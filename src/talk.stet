@@ -78,6 +78,8 @@ fn respond(caller: Caller, request: Request, ratio: Ratio) -> Text {
 fn carry_out(edit state: State, order: Order) {
   match order {
     :put_field(name, field) => state.put_field(name, field)
+    :drop_field(name) => state.drop_field(name)
+    :drop_line(ends) => state.drop_line(ends)
   }
 }
 

@@ -1,6 +1,8 @@
 // These tests run the real main on a simulated network, disk and clock.
 import tasks
-import server/scenarios { checkpoint, power_loss, send_sigterm, set_disk_fault, start, write_bytes }
+import server/scenarios {
+  checkpoint, close, power_loss, send_sigterm, set_disk_fault, start, write_bytes,
+}
 
 with scenarios
 
@@ -174,6 +176,36 @@ test "dropping a side opens its field, and dropping a field leaves its lines" {
     expect send("supervisor", "DROP FIELD east") == "ERR missing"
     expect send("supervisor", "AREAS") == "OK 1\nwest open"
     expect send("supervisor", "LINES").starts_with("OK 6\n")
+  })
+}
+
+fn book(rows: [Str]) -> Text { "BOOK {rows.size}\n{rows.join("\n")}" }
+
+test "a field book is tested as a whole" {
+  with_server(() => {
+    expect send("asha", book(outer_lines + ["2 5 110 0"])) == "OK remeasure=1"
+    expect send("asha", "LINES").starts_with("OK 7\n")
+    expect send("asha", "BOOK 1001") == "ERR args"
+  })
+}
+
+test "a book with a bad row, or one that's cut off, saves nothing" {
+  with_server(() => {
+    expect send("asha", book(["1 2 9 0", "2 3 9 400", "3 3 9 0", "3 4 9 0"])) == "ERR bearing row=2"
+    _ = write_bytes("bala", "BOOK 2\n1 2 100 90\n2 3 100 9", 1s)
+    close("bala")
+    expect send("asha", "LINES") == "OK 0"
+  })
+}
+
+// This runs many times, with a crash, a power loss or a bad disk at each write in turn.
+test "whatever fails, a book is saved whole or not at all, and an acknowledged one is kept" {
+  with_server(() => {
+    reply = simulate(() => send("asha", book(outer_lines)))
+
+    sign_in("later", "bala")
+    listing = send("later", "LINES")
+    expect listing.starts_with("OK 6\n") or (listing == "OK 0" and not reply.starts_with("OK"))
   })
 }
 

@@ -4,7 +4,10 @@ import ./field { Field }
 import ./reading { Bearing, Degrees, Distance, Ends, Metres, Reading, Stone }
 import ./rejection { Rejection }
 
-pub type Request = line(Reading) | order(Order) | query(Query)
+const max_book_rows = 1_000
+
+// A book's rows follow its request, one on each line.
+pub type Request = line(Reading) | book(row_count: Size) | order(Order) | query(Query)
 
 // A change that only the supervisor may make.
 pub type Order = put_field(name: Text, field: Field) | drop_field(name: Text) | drop_line(Ends)
@@ -25,6 +28,7 @@ pub fn parse(line: [u8]) -> Request {
   args = words[1..]
   match verb {
     "LINE" => :line(parse_reading(args))
+    "BOOK" => :book(parse_row_count(args))
     "FIELD" => :order(parse_field(args))
     "DROP" => :order(parse_drop(args))
     "LINES" => without_args(args, :lines)
@@ -35,6 +39,16 @@ pub fn parse(line: [u8]) -> Request {
     "CORNERS" => :query(:corners(only_name(args)))
     else => fail Rejection.unknown
   }
+}
+
+pub fn parse_row(line: [u8]) -> Reading {
+  text = line.utf8() else fail Rejection.args
+  parse_reading(text.words().list())
+}
+
+fn parse_row_count(args: [Str]) -> Size {
+  [word] = args else fail Rejection.args
+  number_below(max_book_rows + 1, word) else fail Rejection.args
 }
 
 fn without_args(args: [Str], take query: Query) -> Request {

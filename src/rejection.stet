@@ -4,7 +4,7 @@ pub type Rejection =
   | token     // The first request wasn't HELLO with a valid token.
   | busy      // The server can't take this now, but may later.
   | denied    // Only the supervisor may do that.
-  | args      // It has the wrong number of arguments.
+  | args      // It has the wrong number of arguments, or a book has too many rows.
   | stone     // A stone's number is malformed or out of range, or is given twice.
   | distance  // The distance is malformed or out of range.
   | bearing   // The bearing is malformed or out of range.
@@ -13,3 +13,6 @@ pub type Rejection =
   | missing   // There's no such line or field.
   | open      // The field's boundary hasn't closed.
   | full      // The survey has as many lines or fields as it can hold.
+
+// A row of a book, counting from 1, that couldn't be read.
+pub data BadRow { row: Int, reason: Rejection }

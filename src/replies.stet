@@ -39,6 +39,8 @@ pub fn verdict(survey: Survey, ends: Ends) -> Text {
   "OK {standing.name} remeasure={screening.suspects().size}"
 }
 
+pub fn book_verdict(survey: Survey) -> Text { "OK remeasure={survey.screen().suspects().size}" }
+
 pub fn remeasure(survey: Survey) -> Text {
   listing(survey.screen().suspects().map(suspect => {
     (from, to) = suspect.line.ends

@@ -8,7 +8,8 @@ import server/rules
 import ./access { Caller }
 import ./line { Ratio }
 import ./protocol { Order, Query, Request }
-import ./rejection { Rejection }
+import ./reading { Reading }
+import ./rejection { BadRow, Rejection }
 import ./replies
 import ./state { database, State }
 import ./survey { Survey }
@@ -36,11 +37,13 @@ pub fn handle_connection(
   loop {
     connection.mark_idle()
     request = connection.read_line(max_request_size)
-    reply = respond(caller, protocol.parse(request), ratio) catch e {
+    reply = respond(edit connection, caller, protocol.parse(request), ratio) catch e {
       match e {
         // The client may be speaking another protocol, so its later lines mustn't run as commands.
         Rejection(:unknown) => return connection.send("ERR unknown\n")
         Rejection(reason) => "ERR {reason.name}"
+        BadRow(bad) => "ERR {bad.reason.name} row={bad.row}"
+        listener.EndReason(reason) => fail reason
         error.Error(failure) => {
           Log.line("can't save a change: {failure}")
           return connection.send("ERR down\n")
@@ -60,11 +63,24 @@ pub fn send_goodbye(socket: net.Conn, reason: listener.EndReason) {
   }
 }
 
-fn respond(caller: Caller, request: Request, ratio: Ratio) -> Text {
+fn respond(
+  edit connection: listener.Connection,
+  caller: Caller,
+  request: Request,
+  ratio: Ratio,
+) -> Text {
   match request {
     :line(reading) => {
       save(state => state.record(caller.name, reading))
       report(Survey(database.state(), ratio), survey => replies.verdict(survey, reading.ends()))
+    }
+    :book(row_count) => {
+      readings = read_book(edit connection, row_count)
+      save(state => {
+        for reading in readings { state.record(caller.name, reading) }
+      })
+
+      report(Survey(database.state(), ratio), replies.book_verdict)
     }
     :order(order) => {
       if not caller.is_supervisor() { fail Rejection.denied }
@@ -73,6 +89,20 @@ fn respond(caller: Caller, request: Request, ratio: Ratio) -> Text {
     }
     :query(query) => answer(database.state(), query, ratio)
   }
+}
+
+// Reads all the rows even after a bad one, so that the rest aren't taken for requests.
+fn read_book(edit connection: listener.Connection, row_count: Size) -> List<Reading> {
+  var readings = List<Reading>(), first_bad: BadRow? = none
+  for row in 1..=row_count {
+    text = connection.read_line(max_request_size)
+    readings.push(protocol.parse_row(text)) catch reason {
+      if first_bad is none { first_bad = BadRow { row, reason } }
+    }
+  }
+
+  if first_bad is some(bad) { fail bad }
+  readings
 }
 
 fn carry_out(edit state: State, order: Order) {

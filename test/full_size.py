@@ -1,0 +1,188 @@
+#!/usr/bin/env python3
+"""Runs the built server on the largest surveys that it takes. The runner sets PROGRAM and PORT."""
+import math
+import os
+import random
+import socket
+import subprocess
+import sys
+import time
+from concurrent.futures import ThreadPoolExecutor
+from contextlib import contextmanager
+
+MAX_LINES, MAX_FIELDS, MAX_CORNERS, MAX_BOOK_ROWS = 50_000, 20_000, 200, 1_000
+CREWS = ["asha", "bala", "chitra", "dev"]
+PORT = int(os.environ["PORT"])
+rng = random.Random(1)
+
+
+@contextmanager
+def server(folder):
+    """Ends by killing the server, so whatever comes next has only what was on disk."""
+    tokens = ",".join(f"{name}:the-test-token-of-{name}" for name in CREWS + ["supervisor"])
+    command = [os.environ["PROGRAM"], "--listen", f"127.0.0.1:{PORT}", "--data", folder]
+    process = subprocess.Popen(command, env={**os.environ, "TOKENS": tokens}, stdout=subprocess.PIPE)
+    try:
+        assert process.stdout.readline().startswith(b"listening")
+        yield Client("supervisor")
+    finally:
+        process.kill()
+        process.wait()
+
+
+class Client:
+    def __init__(self, name):
+        self.stream = socket.create_connection(("127.0.0.1", PORT), timeout=120).makefile("rw")
+        assert self.ask(f"HELLO the-test-token-of-{name}") == f"OK {name}"
+
+    def ask(self, request):
+        self.stream.write(request + "\n")
+        self.stream.flush()
+        return self.stream.readline().strip()
+
+    def rows(self, request):
+        began = time.monotonic()
+        head = self.ask(request)
+        assert head.startswith("OK "), (request, head)
+        rows = [self.stream.readline().split() for _ in range(int(head[3:]))]
+        print(f"  {request}: {len(rows)} rows in {time.monotonic() - began:.2f} s", flush=True)
+        return rows
+
+    def send_book(self, rows):
+        reply = self.ask("\n".join([f"BOOK {len(rows)}"] + rows))
+        assert reply.startswith("OK "), reply
+
+
+def in_parallel(names, items, send):
+    def work(index):
+        client = Client(names[index])
+        for item in items[index :: len(names)]:
+            send(client, item)
+
+    with ThreadPoolExecutor(len(names)) as pool:
+        list(pool.map(work, range(len(names))))
+
+
+def upload(readings):
+    books = [readings[at : at + MAX_BOOK_ROWS] for at in range(0, len(readings), MAX_BOOK_ROWS)]
+    in_parallel(CREWS, books, Client.send_book)
+
+
+def name_fields(fields):
+    def send(client, name):
+        assert client.ask(f"FIELD {name} {' '.join(map(str, fields[name]))}") == "OK"
+
+    in_parallel(["supervisor"] * 16, list(fields), send)
+
+
+def measure(truth, a, b, blunder=0.0, noise=0.005):
+    """A reading with up to `noise` metres of error on each axis, and `blunder` too long."""
+    north, east = (truth[b][axis] - truth[a][axis] + rng.uniform(-noise, noise) for axis in (0, 1))
+    bearing = round(math.degrees(math.atan2(east, north)), 6) % 360
+    return f"{a} {b} {math.hypot(north, east) + blunder:.3f} {bearing:.6f}"
+
+
+def true_area(truth, stones):
+    pairs = zip(stones, stones[1:] + stones[:1])
+    return abs(sum(truth[a][0] * truth[b][1] - truth[a][1] * truth[b][0] for a, b in pairs)) / 2
+
+
+def grid(rows, columns):
+    """Returns the stones' true places, and the lines of four-sided fields between them."""
+    truth, lines = {}, []
+    for row in range(rows):
+        for column in range(columns):
+            stone = row * columns + column + 1
+            truth[stone] = (60 * row + rng.uniform(-15, 15), 60 * column + rng.uniform(-15, 15))
+            lines += [(stone - 1, stone)] * (column > 0) + [(stone - columns, stone)] * (row > 0)
+    return truth, lines
+
+
+def village():
+    """Four crews make 100 scattered blunders, and then measure again what they're told to."""
+    size = 158
+    truth, lines = grid(size, size)
+    firsts = [stone for stone in range(1, size * (size - 1)) if stone % size][:MAX_FIELDS]
+    lines += [(stone, stone + size + 1) for stone in firsts[: MAX_LINES - len(lines)]]  # diagonals
+    fields = {f"f{s}": [s, s + 1, s + size + 1, s + size] for s in firsts}
+    spots = [row * size + column for row in range(10, 150, 14) for column in range(10, 150, 14)]
+    blunders = {(stone, stone + 1): rng.uniform(1, 20) for stone in spots}
+
+    with server("village") as supervisor:
+        upload([measure(truth, *line, blunders.get(line, 0)) for line in lines])
+        name_fields(fields)
+        assert supervisor.ask("LINE 900001 900002 5 0") == "ERR full"
+        assert supervisor.ask("FIELD one-more 1 2 3") == "ERR full"
+
+    with server("village") as supervisor:
+        assert len(supervisor.rows("LINES")) == MAX_LINES
+        listed = [(int(row[0]), int(row[1])) for row in supervisor.rows("REMEASURE")]
+        assert listed == sorted(blunders)
+        held = {name for name, stones in fields.items() if stones[0] in spots or stones[3] in spots}
+        assert {row[0] for row in supervisor.rows("AREAS") if row[1] == "open"} == held
+
+        crew, began = Client("asha"), time.monotonic()
+        for done, line in enumerate(listed, 1):
+            reply = crew.ask(f"LINE {measure(truth, *line)}")
+            assert reply == f"OK closed remeasure={len(listed) - done}", reply
+        print(f"  LINE: {(time.monotonic() - began) / len(listed):.3f} s each")
+
+        for name, _, area in supervisor.rows("AREAS"):
+            assert abs(float(area) - true_area(truth, fields[name])) < 1.5, name
+        for stone, north, east, _ in supervisor.rows("STONES"):
+            place = (truth[1][0] + float(north), truth[1][1] + float(east))
+            assert math.dist(place, truth[int(stone)]) < 0.03, stone
+
+
+def long_traverse():
+    """One loop through every stone, which can't tell which of its lines holds a blunder."""
+    turns = {stone: stone / MAX_LINES * math.tau for stone in range(1, MAX_LINES + 1)}
+    truth = {stone: (7e7 * math.cos(turn), 7e7 * math.sin(turn)) for stone, turn in turns.items()}
+    with server("traverse") as supervisor:
+        upload([measure(truth, stone, stone % MAX_LINES + 1) for stone in truth])
+        assert len(supervisor.rows("STONES")) == MAX_LINES
+
+
+def ladder():
+    """A strip of fields, all of which have the most corners."""
+    columns = (MAX_LINES + 2) // 3
+    truth, lines = grid(2, columns)
+    fields = {}
+    for number in range(MAX_FIELDS):
+        south = [number % 16_000 + step for step in range(1, MAX_CORNERS // 2 + 1)]
+        fields[f"f{number}"] = south + [stone + columns for stone in reversed(south)]
+
+    with server("ladder") as supervisor:
+        upload([measure(truth, *line) for line in lines])
+        name_fields(fields)
+        assert [row[1] for row in supervisor.rows("AREAS")] == ["closed"] * MAX_FIELDS
+        assert len(supervisor.rows("SIDES f15999")) == MAX_CORNERS
+        assert len(supervisor.rows("CORNERS f15999")) == MAX_CORNERS
+
+
+def sloppy():
+    """Every reading may be off by three times its allowance, so there are thousands of bad loops."""
+    truth, lines = grid(158, 158)
+    with server("sloppy") as supervisor:
+        upload([measure(truth, *line, noise=0.12) for line in lines])
+        assert len(supervisor.rows("REMEASURE")) > len(lines) // 4
+        supervisor.rows("STONES")
+
+
+def nonsense():
+    """Every reading is a blunder."""
+    shapes = {"grid": grid(158, 158)[1], "ladder": grid(2, 16_667)[1]}
+    shapes["tangle"] = [rng.sample(range(1, 20_000), 2) for _ in range(MAX_LINES)]
+    for shape, lines in shapes.items():
+        with server(f"nonsense-{shape}") as supervisor:
+            upload([f"{a} {b} {rng.uniform(1, 9_999):.3f} {rng.randrange(360)}" for a, b in lines])
+            assert len(supervisor.rows("REMEASURE")) > len(lines) // 4
+            supervisor.rows("STONES")
+
+
+if __name__ == "__main__":
+    for case in [sloppy, nonsense] if "--slow" in sys.argv else [village, long_traverse, ladder]:
+        began = time.monotonic()
+        print(case.__name__, flush=True)
+        case()
+        print(f"  {time.monotonic() - began:.1f} s in all")

@@ -38,6 +38,10 @@ data Detour { from: Int, to: Int, walk: Walk }
 // The way to a stone from the nearest place on the loop.
 data Trail { place: Int, walk: Walk }
 
+// Searching the whole village for each of thousands of bad loops takes too long. Missing a distant
+// detour can only make the list longer.
+fn stones_to_search(bad_loop: [Link]) -> Int { 2_000 + 10 * bad_loop.size }
+
 // Spreads out from all of the loop's stones at once, and has a detour wherever two trails meet.
 // Only the first is kept for each pair of places, since a longer one has a looser tolerance and is
 // likelier to hold a blunder of its own.
@@ -51,7 +55,8 @@ fn detours(network: Network, is_set_aside: [Bool], bad_loop: [Link]) -> List<Det
   }
 
   var found = List<Detour>(), pairs = Set<(Int, Int)>()
-  while queue.pop_front() is some(node) {
+  for _ in 0..stones_to_search(bad_loop) {
+    node = queue.pop_front() else break
     trail = trails[node] else panic("a stone is queued once it has a trail")
     for link in network.exits[node] {
       if is_barred[link.line] { continue }

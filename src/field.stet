@@ -1,6 +1,6 @@
 // A field's boundary, and its area once that has closed.
 import ./geometry { Offset }
-import ./plan { Plan }
+import ./plan { Plan, every_loop_closes }
 import ./polygon
 import ./reading { Ends, Stone, ends_of }
 
@@ -17,8 +17,17 @@ pub fn Field.side(self, at: Size) -> Ends {
 
 pub fn Field.sides(self) -> List<Ends> { List.filled_by(@stones.size, at => @side(at)) }
 
+// The walk around the field, back to the stone that it started from.
+spec fn Field.route(self) -> [Stone] { @stones + [@stones[0]] }
+
 // Returns the position of each corner, or none until every side is a line on the plan.
 pub fn Field.corners(self, plan: Plan) -> List<Offset>? {
+  claim (result is not none) == plan.has_route(@route())
+  claim if result is some(found) {
+    found.size == @stones.size
+      and every at in 0..found.size { found[at] == plan.position(@stones[at]) }
+  }
+
   var corners = List<Offset>()
   for at, stone in @stones {
     if not plan.has_line(@side(at)) { return none }
@@ -28,12 +37,27 @@ pub fn Field.corners(self, plan: Plan) -> List<Offset>? {
   corners
 }
 
+pub proof fn neighbors_share_stones(plan: Plan, a: Field, b: Field, in_a: Size, in_b: Size) {
+  require in_a < a.stones.size and in_b < b.stones.size and a.stones[in_a] == b.stones[in_b]
+
+  claim if a.corners(plan) is some(of_a) and b.corners(plan) is some(of_b) {
+    of_a[in_a] == of_b[in_b]
+  }
+}
+
 pub type Status =
   | open                       // A side hasn't been measured, or has to be measured again.
   | crossed                    // The boundary crosses itself, so its stones may be out of order.
   | closed(double_area: i128)  // This is in square millimetres.
 
 pub fn Field.status(self, plan: Plan) -> Status {
+  // A field is open exactly until all of its sides are on the plan.
+  claim (result is :open) == not plan.has_route(@route())
+
+  // A field never gets an area from measurements that miss by more than the tolerance.
+  claim if result is :closed(_) { plan.closes(@route()) }
+
   corners = @corners(plan) else return :open
+  proof every_loop_closes(plan, @route())
   if polygon.is_simple(corners) { :closed(polygon.double_area(corners)) } else { :crossed }
 }

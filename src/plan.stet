@@ -1,16 +1,37 @@
 // The village's map: one position for each stone, and the lines that went into it.
-import ./geometry { Offset }
+import ./geometry { Axis, Offset }
 import ./line { Line, Walk }
-import ./reading { Ends, Stone }
+import ./reading { Ends, Stone, ends_of }
 
 // `origin` is the lowest stone that this one is joined to, and `position` is measured from there.
 pub data Spot { origin: Stone, position: Offset }
 
 pub type Plan { pub readonly spots: Map<Stone, Spot>, walks: Map<Ends, Walk> }
+  // No line has been stretched by more than its allowance.
+  claim every ends, walk in @walks { is_within_allowance(@spots, ends, walk) }
+
+spec fn coordinate(spots: Map<Stone, Spot>, stone: Stone, axis: Axis) -> Int {
+  spots.get(stone)?.position.along(axis) else 0
+}
+
+spec fn is_within_allowance(spots: Map<Stone, Spot>, ends: Ends, walk: Walk) -> Bool {
+  north = coordinate(spots, ends.1, :north) - coordinate(spots, ends.0, :north) - walk.offset.north
+  east = coordinate(spots, ends.1, :east) - coordinate(spots, ends.0, :east) - walk.offset.east
+  spots.has(ends.0)
+    and spots.has(ends.1)
+    and -walk.allowance <= north <= walk.allowance
+    and -walk.allowance <= east <= walk.allowance
+}
 
 // Panics if the spots would stretch any line beyond its allowance, so that a mistake in the
 // adjustment can't become a wrong map.
 pub fn Plan.new(take spots: Map<Stone, Spot>, lines: [Line]) -> Plan {
+  // The plan has just these lines, as they were measured.
+  claim every line in lines { result.has_line(line.ends) }
+  claim every ends, walk in result.walks {
+    any line in lines { line.ends == ends and line.walk == walk }
+  }
+
   var walks = Map<Ends, Walk>()
   for line in lines {
     if not fits(spots, line.ends, line.walk) { panic("the adjustment overstretched a line") }
@@ -28,4 +49,50 @@ fn fits(spots: Map<Stone, Spot>, ends: Ends, walk: Walk) -> Bool {
   from = spots.get(ends.0) else return false
   to = spots.get(ends.1) else return false
   to.position.minus(from.position).minus(walk.offset).extent() <= walk.allowance
+}
+
+// ## Why no blunder can be spread
+
+// Whether there's a line on the plan from each stone of the route to the next.
+pub spec fn Plan.has_route(self, route: [Stone]) -> Bool {
+  every at in 1..route.size { @has_line(ends_of(route[at - 1], route[at])) }
+}
+
+// How far the measurements say that a route goes along an axis.
+spec fn Plan.measured(self, route: [Stone], axis: Axis) -> Int {
+  [.., from, to] = route else return 0
+  forward = @walks.get(ends_of(from, to))?.offset.along(axis) else 0
+  @measured(route[..route.size - 1], axis) + if from < to { forward } else { -forward }
+}
+
+spec fn Plan.tolerance(self, route: [Stone]) -> Int {
+  [.., from, to] = route else return 0
+  @tolerance(route[..route.size - 1]) + (@walks.get(ends_of(from, to))?.allowance else 0)
+}
+
+// Whether the measurements around a loop add up to nothing, within its tolerance.
+pub spec fn Plan.closes(self, route: [Stone]) -> Bool {
+  -@tolerance(route) <= @measured(route, :north) <= @tolerance(route)
+    and -@tolerance(route) <= @measured(route, :east) <= @tolerance(route)
+}
+
+// Any way at all around a plan's lines comes back to its start, within the tolerance.
+pub proof fn every_loop_closes(plan: Plan, route: [Stone]) {
+  require route.size > 0 and route[0] == route[route.size - 1] and plan.has_route(route)
+
+  claim plan.closes(route)
+
+  errors_add_up(plan, route, :north)
+  errors_add_up(plan, route, :east)
+}
+
+proof fn errors_add_up(plan: Plan, route: [Stone], axis: Axis) {
+  require route.size > 0 and plan.has_route(route)
+
+  spec start = coordinate(plan.spots, route[0], axis)
+  spec end = coordinate(plan.spots, route[route.size - 1], axis)
+
+  claim -plan.tolerance(route) <= end - start - plan.measured(route, axis) <= plan.tolerance(route)
+
+  if route.size > 1 { errors_add_up(plan, route[..route.size - 1], axis) }
 }

@@ -15,6 +15,8 @@ pub data Reading { from: Stone, to: Stone, distance: Distance, bearing: Bearing 
 pub type Ends = (Stone, Stone)
 
 pub fn ends_of(a: Stone, b: Stone) -> Ends {
+  claim result == (min(a, b), max(a, b))
+
   if a < b { (a, b) } else { (b, a) }
 }
 

@@ -21,11 +21,27 @@ pub State is store.Tables
 pub const database = saved_state.Database<State>.new()
 
 pub State is saved_state.Stored {
-  fn rules(_before: State, _after: State, edit _tx: saved_state.Tx) {}
+  fn rules(before: State, after: State, edit tx: saved_state.Tx) {
+    keys_match = after.lines.all_changes(
+      before.lines,
+      (ends, _, measured) => measured is none or measured?.latest.ends() == ends,
+    )
+    tx.guard_rule("a line is kept under its own stones", keys_match)
+  }
 }
 
 // A reading replaces any earlier one of the same line.
 pub fn State.record(edit self, crew: Str, reading: Reading) {
+  // The reading is kept unless the survey is full, and no other line is touched.
+  claim succeeds == ((old @lines).has(reading.ends()) or (old @lines).size() < max_lines)
+  claim if succeeds {
+    @lines.get(reading.ends()) is some(kept) and kept.latest == reading and kept.crew == crew
+  }
+
+  claim every other: Ends {
+    other == reading.ends() or @lines.get(other) == (old @lines).get(other)
+  }
+
   ends = reading.ends()
   earlier = @lines.get(ends)
   if earlier is none and @lines.size() >= max_lines { fail Rejection.full }

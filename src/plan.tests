@@ -1,0 +1,19 @@
+import sim
+import tasks
+import ./villages { line_of }
+
+fn plan_with_second_stone_at(position: Offset) -> Plan {
+  spots = Map<Stone, Spot>.of_pairs([
+    (1, Spot { origin: 1, position: Offset {} }),
+    (2, Spot { origin: 1, position }),
+  ])
+  Plan(spots, [line_of(1, 2, 1_000, 0)])
+}
+
+test "a plan can stretch a line by its allowance, and no more" {
+  expect plan_with_second_stone_at(Offset { north: 1_060, east: -60 }).has_line((1, 2))
+
+  sim.allow_panics(1)
+  too_far = each(Offset { north: 1_061 }, Offset { north: 1_000, east: -61 })
+  expect tasks.isolated(() => plan_with_second_stone_at(too_far)) fails tasks.StopReport { .. }
+}

@@ -82,8 +82,9 @@ pub proof fn every_loop_closes(plan: Plan, route: [Stone]) {
 
   claim plan.closes(route)
 
+  // On each axis the stones' positions cancel out around the loop, which leaves just the errors.
   errors_add_up(plan, route, :north)
-  errors_add_up(plan, route, :east)
+  errors_add_up(plan, route, :east)  // The same goes for the easting.
 }
 
 proof fn errors_add_up(plan: Plan, route: [Stone], axis: Axis) {

@@ -17,3 +17,19 @@
 4. A line that's left out of the map is on the list to measure again, and no crew is sent back to a
    line that isn't on a bad loop.
 5. A measurement that the server has acknowledged is kept until it's replaced or dropped.
+
+## Other rules
+- The list depends only on the readings that are kept and the ratio, and not on the order in which
+  different lines arrived. Restarting with another ratio judges every line afresh.
+- Where blunders are close together, some may be listed only after their neighbors have been
+  measured again. Until then they're in no accepted loop, or are within the tolerance of each.
+- A blunder's neighbors can be listed with it. The search for loops that would clear them goes about
+  2,000 stones out from the bad loop.
+- A line is confirmed if its last two readings differ by no more than their two allowances. The same
+  crew sending the same reading again is taken for a retry, and confirms nothing.
+- Only a line's last two readings are kept. Dropping the line forgets both.
+- An area is never final. A later line can shift it slightly, or open its field again.
+- A stone whose lines are all on the list has no coordinates.
+- Fields aren't compared with each other, so one may lie inside another or overlap it.
+- A connection is closed after an hour of silence, or if a request or a book takes over a minute to
+  arrive.

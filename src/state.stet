@@ -26,21 +26,35 @@ pub State is saved_state.Stored {
       before.lines,
       (ends, _, measured) => measured is none or measured?.latest.ends() == ends,
     )
-    tx.guard_rule("a line is kept under its own stones", keys_match)
+    kept_keys_match = tx.keeps_rule("a line is kept under its own stones", keys_match)
+    proved require kept_keys_match
   }
 }
 
 // A reading replaces any earlier one of the same line.
 pub fn State.record(edit self, crew: Str, reading: Reading) {
-  // The reading is kept unless the survey is full, and no other line is touched.
+  // The reading is kept unless the survey is full.
   claim succeeds == ((old @lines).has(reading.ends()) or (old @lines).size() < max_lines)
   claim if succeeds {
     @lines.get(reading.ends()) is some(kept) and kept.latest == reading and kept.crew == crew
   }
 
+  // The one that it replaces becomes the previous reading, but a retry changes nothing.
+  claim if @lines.get(reading.ends()) is some(kept) {
+    match (old @lines).get(reading.ends()) {
+      none => kept.previous is none
+      some(was) if was.crew == crew and was.latest == reading => kept == was
+      some(was) => kept.previous == was.latest
+    }
+  }
+
+  // Nothing else is touched.
   claim every other: Ends {
     other == reading.ends() or @lines.get(other) == (old @lines).get(other)
   }
+
+  claim identical(@fields, old @fields)
+  claim if fails { identical(self, old self) }
 
   ends = reading.ends()
   earlier = @lines.get(ends)
@@ -51,7 +65,43 @@ pub fn State.record(edit self, crew: Str, reading: Reading) {
   @lines.put(ends, Measured { crew, latest: reading, previous: earlier?.latest })
 }
 
+// Records a book's readings in order. If it fails, the caller has to discard the change.
+pub fn State.record_all(edit self, crew: Str, readings: [Reading]) {
+  // Each line is left with the book's last reading of it.
+  claim if succeeds {
+    every at, reading in readings {
+      readings[at + 1..].any(later => later.ends() == reading.ends())
+        or (@lines.get(reading.ends()) is some(kept)
+          and kept.latest == reading
+          and kept.crew == crew)
+    }
+  }
+
+  // Nothing else is touched.
+  claim every other: Ends {
+    readings.any(reading => reading.ends() == other) or @lines.get(other) == (old @lines).get(other)
+  }
+
+  claim identical(@fields, old @fields)
+
+  // The store's rule holds even of a book that stops partway.
+  claim every ends: Ends {
+    @lines.get(ends) == (old @lines).get(ends) or @lines.get(ends)?.latest.ends() == ends
+  }
+
+  for reading in readings { @record(crew, reading) }
+}
+
 pub fn State.drop_line(edit self, ends: Ends) {
+  // Both of the line's readings are forgotten, and nothing else is touched.
+  claim succeeds == (old @lines).has(ends)
+  claim not @lines.has(ends)
+  claim every other: Ends {
+    other == ends or @lines.get(other) == (old @lines).get(other)
+  }
+
+  claim identical(@fields, old @fields)
+
   if not @lines.has(ends) { fail Rejection.missing }
   @lines.remove(ends)
 }
@@ -60,11 +110,29 @@ pub fn State.drop_line(edit self, ends: Ends) {
 pub fn State.all_lines(self) -> List<Measured> { @lines.all().values() }
 
 pub fn State.put_field(edit self, name: Str, take field: Field) {
+  // The field is kept unless there's no room for it, and nothing else is touched.
+  claim succeeds == ((old @fields).has(name) or (old @fields).size() < max_fields)
+  claim @fields.get(name) == if succeeds { some(old field) } else { none }
+  claim every other: Text {
+    other == name or @fields.get(other) == (old @fields).get(other)
+  }
+
+  claim identical(@lines, old @lines)
+
   if @fields.size() >= max_fields and not @fields.has(name) { fail Rejection.full }
   @fields.put(name, field)
 }
 
 pub fn State.drop_field(edit self, name: Str) {
+  // The field is forgotten, and nothing else is touched.
+  claim succeeds == (old @fields).has(name)
+  claim not @fields.has(name)
+  claim every other: Text {
+    other == name or @fields.get(other) == (old @fields).get(other)
+  }
+
+  claim identical(@lines, old @lines)
+
   if not @fields.has(name) { fail Rejection.missing }
   @fields.remove(name)
 }

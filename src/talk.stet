@@ -6,6 +6,7 @@ import tasks
 import server/config
 import server/listener
 import server/rules
+import server/saved_state
 import ./access { Caller }
 import ./line { Ratio }
 import ./protocol { Order, Query, Request }
@@ -71,6 +72,14 @@ fn respond(
   request: Request,
   ratio: Ratio,
 ) -> Text {
+  // A write is only acknowledged once it has been saved.
+  claim if succeeds and request is not :query(_) { save returned _ }
+
+  // Only the supervisor's order to drop a line takes it away.
+  claim before State.drop_line(_, dropped) {
+    caller.is_supervisor() and request is :order(:drop_line(ends)) and ends == dropped
+  }
+
   match request {
     :line(reading) => {
       save(state => state.record(caller.name, reading))
@@ -78,10 +87,7 @@ fn respond(
     }
     :book(row_count) => {
       readings = read_book(edit connection, row_count)
-      save(state => {
-        for reading in readings { state.record(caller.name, reading) }
-      })
-
+      save(state => state.record_all(caller.name, readings))
       report(Survey(database.state(), ratio), replies.book_verdict)
     }
     :order(order) => {
@@ -143,6 +149,8 @@ fn report(survey: Survey, write: pure fn(Survey) -> Text fails Rejection uses no
 
 // Makes a change, and waits until it's on disk. If it's rejected, none of it is kept.
 fn save(change: pure fn(edit State) fails Rejection uses nothing) {
+  claim if succeeds { saved_state.Database.change returned _ }
+
   rejection: Rejection? = database.change(rules.no_caller(), (state, tx) => {
     change(edit state) catch reason {
       tx.rollback()

@@ -114,6 +114,9 @@ def village():
         assert supervisor.ask("LINE 900001 900002 5 0") == "ERR full"
         assert supervisor.ask("FIELD one-more 1 2 3") == "ERR full"
 
+        # The first row fits, but it has to be undone, or it would show up as another blunder.
+        assert supervisor.ask("BOOK 2\n1 2 500 0\n900001 900002 5 0") == "ERR full"
+
     with server("village") as supervisor:
         assert len(supervisor.rows("LINES")) == MAX_LINES
         listed = [(int(row[0]), int(row[1])) for row in supervisor.rows("REMEASURE")]

@@ -28,13 +28,29 @@ pub fn Walk.closes(self) -> Bool { @offset.extent() <= @allowance }
 pub data Line { ends: Ends, walk: Walk, is_confirmed: Bool = false }
 
 pub fn of(latest: Reading, ratio: Ratio, previous: Reading? = none) -> Line {
+  // Only the latest reading counts. All that the previous one can do is to confirm it.
+  claim result.ends == (min(latest.from, latest.to), max(latest.from, latest.to))
+  claim result.walk == walk_of(latest, ratio)
+  claim result.is_confirmed == (previous is some(earlier) and agree(latest, earlier, ratio))
+
   walk = walk_of(latest, ratio)
   is_confirmed =
     previous is some(earlier) and walk.then(walk_of(earlier, ratio).reversed()).closes()
   Line { ends: latest.ends(), walk, is_confirmed }
 }
 
-fn walk_of(reading: Reading, ratio: Ratio) -> Walk {
+// Whether two readings differ by no more than their two allowances.
+spec fn agree(a: Reading, b: Reading, ratio: Ratio) -> Bool {
+  (first, second) = (walk_of(a, ratio), walk_of(b, ratio))
+  limit = first.allowance + second.allowance
+  -limit <= first.offset.north - second.offset.north <= limit
+    and -limit <= first.offset.east - second.offset.east <= limit
+}
+
+// The walk from the reading's lower stone to its higher one.
+pub fn walk_of(reading: Reading, ratio: Ratio) -> Walk {
+  claim result.allowance == 10 + reading.distance.units / ratio
+
   length = reading.distance.units
   angle = (F64(reading.bearing.units) / 1e6).to_radians()
   offset = Offset {

@@ -35,3 +35,15 @@ test "a line is confirmed if it would close a loop with its previous reading" {
   expect of(latest, 2_000, Reading { from: 2, to: 1, distance: 100.12, bearing: 180 }).is_confirmed
   expect not of(latest, 2_000, Reading { ..latest, distance: 100.121 }).is_confirmed
 }
+
+// This goes back from the offset by other functions than those that made it.
+test "an offset has its reading's length and direction, from the lower stone" (reading: Reading) {
+  offset = walk_of(reading, 2_000).offset
+  sign = if reading.from < reading.to { 1 } else { -1 }
+  (north, east) = (F64(sign * offset.north), F64(sign * offset.east))
+  length = F64(reading.distance.units)
+  expect ((north * north + east * east).sqrt() - length).abs() < 0.71  // Each axis is rounded.
+
+  turn = (east.atan2(north).to_degrees() - F64(reading.bearing.units) / 1e6).abs()
+  expect min(turn, (360.0 - turn).abs()).to_radians() * length < 0.8
+}

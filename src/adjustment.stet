@@ -9,6 +9,12 @@ import ./reading { Stone }
 
 // Every loop of `lines` has to close.
 pub fn adjust(take lines: List<Line>) -> Plan {
+  // The plan has just these lines, as they were measured.
+  claim every line in old lines { result.has_line(line.ends) }
+  claim every ends, walk in result.walks {
+    any line in old lines { line.ends == ends and line.walk == walk }
+  }
+
   network = Network(lines)
   tree = network.sweep().filter(step => step.is_first_visit).map(step => step.link)
   positions = within_allowances(network, most_likely_positions(network, tree))

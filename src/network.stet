@@ -28,6 +28,8 @@ pub type Network {
 }
 
 pub fn Network.new(take lines: List<Line>) -> Network {
+  claim result.lines == old lines
+
   var node_of = Map<Stone, Node>()
   for line in lines {
     node_of[line.ends.0] = 0

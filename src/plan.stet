@@ -6,7 +6,7 @@ import ./reading { Ends, Stone, ends_of }
 // `origin` is the lowest stone that this one is joined to, and `position` is measured from there.
 pub data Spot { origin: Stone, position: Offset }
 
-pub type Plan { pub readonly spots: Map<Stone, Spot>, walks: Map<Ends, Walk> }
+pub type Plan { pub readonly spots: Map<Stone, Spot>, pub readonly walks: Map<Ends, Walk> }
   // No line has been stretched by more than its allowance.
   claim every ends, walk in @walks { is_within_allowance(@spots, ends, walk) }
 

@@ -39,10 +39,10 @@ pub fn verdict(survey: Survey, ends: Ends) -> Text {
   "OK {standing.name} remeasure={screening.suspects().size}"
 }
 
-pub fn book_verdict(survey: Survey) -> Text { "OK remeasure={survey.screen().suspects().size}" }
+pub fn book_verdict(survey: Survey) -> Text { "OK remeasure={survey.suspects().size}" }
 
 pub fn remeasure(survey: Survey) -> Text {
-  listing(survey.screen().suspects().map(suspect => {
+  listing(survey.suspects().map(suspect => {
     (from, to) = suspect.line.ends
     miss = metres(suspect.bad_loop.offset.extent())
     evidence = "among={suspect.among} miss={miss} tolerance={metres(suspect.bad_loop.allowance)}"

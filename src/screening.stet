@@ -11,14 +11,34 @@ pub data Suspect { line: Line, among: Size, bad_loop: Walk }
 
 // Each line is either accepted or suspect, and every loop of accepted lines closes.
 pub type Screening { network: Network, suspicions: List<Suspect?> }
+  claim are_about(@suspicions, @network.lines)
+
+spec fn are_about(suspicions: [Suspect?], lines: [Line]) -> Bool {
+  suspicions.size == lines.size and every index, suspicion in suspicions {
+    if suspicion is some(suspect) { suspect.line == lines[index] }
+  }
+}
+
+pub spec fn Screening.lines(self) -> [Line] { @network.lines }
+
+pub spec fn Screening.is_suspect(self, index: Int) -> Bool {
+  @suspicions.get(index) is some(some(_))
+}
 
 pub fn screen(take lines: List<Line>) -> Screening {
+  claim result.lines() == old lines
+
   network = Network(lines)
   suspicions = find_suspects(network)
   Screening { network, suspicions }
 }
 
 pub fn Screening.accepted(self) -> List<Line> {
+  claim every index, line in @lines() { @is_suspect(index) or result.has(line) }
+  claim every line in result {
+    any index, each in @lines() { each == line and not @is_suspect(index) }
+  }
+
   var accepted = List<Line>()
   for index, line in @network.lines {
     if @suspicions[index] is none { accepted.push(line) }
@@ -27,7 +47,19 @@ pub fn Screening.accepted(self) -> List<Line> {
   accepted
 }
 
-pub fn Screening.suspects(self) -> List<Suspect> { @suspicions.filter_map(suspicion => suspicion) }
+pub fn Screening.suspects(self) -> List<Suspect> {
+  claim every index, line in @lines() {
+    if @is_suspect(index) {
+      any suspect in result { suspect.line == line }
+    }
+  }
+
+  claim every suspect in result {
+    any index, line in @lines() { line == suspect.line and @is_suspect(index) }
+  }
+
+  @suspicions.filter_map(suspicion => suspicion)
+}
 
 pub type Standing =
   | open     // It's in no loop of accepted lines, so nothing has checked it.
@@ -36,6 +68,13 @@ pub type Standing =
 
 // Returns none if there's no such line.
 pub fn Screening.standing(self, ends: Ends) -> Standing? {
+  claim (result is none) == not @lines().any(line => line.ends == ends)
+  claim if result is some(standing) {
+    any index, line in @lines() {
+      line.ends == ends and @is_suspect(index) == (standing == :suspect)
+    }
+  }
+
   index = try @network.lines.find_where(line => line.ends == ends)
   if @suspicions[index] is not none { return :suspect }
   if @has_way_around(@network.links[index]) { :closed } else { :open }
@@ -57,6 +96,8 @@ fn Screening.has_way_around(self, direct: Link) -> Bool {
 
 // Returns an entry for each line.
 fn find_suspects(network: Network) -> List<Suspect?> {
+  claim are_about(result, network.lines)
+
   var suspicions: List<Suspect?> = List.filled(network.lines.size, none)
   var is_set_aside = List.filled(network.lines.size, false)
   var fit = Fit(network, List.filled(network.stones.size, Offset {}))

@@ -107,7 +107,19 @@ pub fn State.drop_line(edit self, ends: Ends) {
 }
 
 // They're in the order of their ends, whatever order they arrived in.
-pub fn State.all_lines(self) -> List<Measured> { @lines.all().values() }
+pub fn State.all_lines(self) -> List<Measured> {
+  claim every ends: Ends {
+    if @line(ends) is some(measured) { result.has(measured) }
+  }
+
+  claim every measured in result {
+    any ends: Ends { @line(ends) == measured }
+  }
+
+  @lines.all().values()
+}
+
+pub spec fn State.line(self, ends: Ends) -> Measured? { @lines.row(ends) }
 
 pub fn State.put_field(edit self, name: Str, take field: Field) {
   // The field is kept unless there's no room for it, and nothing else is touched.

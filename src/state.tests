@@ -1,4 +1,5 @@
 import server/saved_state { fake_tx, run_rules }
+import ./survey { Survey }
 
 const north = Reading { from: 2, to: 1, distance: 100, bearing: 0 }
 
@@ -24,4 +25,15 @@ test "a line that was dropped has no previous reading to confirm it" {
   state.drop_line((1, 2))
   state.record("asha", north)
   expect state.all_lines() == [Measured { crew: "asha", latest: north }]
+}
+
+test "a survey has the lines in the order of their stones, however they came" {
+  var state = State {}
+  for (from, to) in [(999_999_999, 256), (10, 9), (2, 10), (256, 2), (1, 999_999_999)] {
+    state.record("crew-{from}", Reading { ..north, from, to })
+  }
+
+  now = Survey(state, 2_000)
+  expect now.lines.map(measured => measured.latest.from) == [1, 2, 256, 10, 999_999_999]
+  for measured in now.lines { expect now.crew_of(measured.latest.ends()) == measured.crew }
 }

@@ -1,23 +1,81 @@
 // The survey at one moment. Each reply is worked out from just one of these.
 import ./adjustment
-import ./line { Ratio }
+import ./line { Ratio, walk_of }
 import ./plan { Plan }
 import ./reading { Ends }
-import ./screening { Screening }
+import ./screening { Screening, Suspect }
 import ./state { Measured, State }
 
-// The lines are in the order of their ends.
+// The lines are in the order of their ends, so none comes twice.
 pub type Survey { pub readonly lines: List<Measured>, ratio: Ratio }
+  where every at in 1..lines.size { lines[at - 1].latest.ends() < lines[at].latest.ends() }
 
 pub fn Survey.new(state: State, ratio: Ratio) -> Survey {
+  // It has all of the saved lines, and no others.
+  claim every ends: Ends {
+    if state.line(ends) is some(measured) { result.lines.has(measured) }
+  }
+
+  claim every measured in result.lines {
+    any ends: Ends { state.line(ends) == measured }
+  }
+
+  claim result.ratio == ratio
+
   Survey { lines: state.all_lines(), ratio }
 }
 
 pub fn Survey.screen(self) -> Screening {
+  claim result.lines().size == @lines.size
+  claim every at, measured in @lines {
+    result.lines()[at] == line.of(measured.latest, @ratio, measured.previous)
+  }
+
   screening.screen(@lines.map(measured => line.of(measured.latest, @ratio, measured.previous)))
 }
 
-pub fn Survey.plan(self) -> Plan { adjustment.adjust(@screen().accepted()) }
+// The list of lines to measure again.
+pub fn Survey.suspects(self) -> List<Suspect> {
+  // Only saved lines are listed.
+  claim every suspect in result {
+    any measured in @lines {
+      suspect.line == line.of(measured.latest, @ratio, measured.previous)
+    }
+  }
+
+  @screen().suspects()
+}
+
+spec fn is_listed(suspects: [Suspect], ends: Ends) -> Bool {
+  any suspect in suspects { suspect.line.ends == ends }
+}
+
+pub fn Survey.plan(self) -> Plan {
+  // Each line on the plan is the latest reading of a saved line.
+  claim every ends, walk in result.walks {
+    any measured in @lines {
+      measured.latest.ends() == ends and walk_of(measured.latest, @ratio) == walk
+    }
+  }
+
+  // Each saved line is either on the plan or on the list, and never on both.
+  claim if @suspects() returns suspects {
+    every measured in @lines {
+      result.has_line(measured.latest.ends()) != is_listed(suspects, measured.latest.ends())
+    }
+  }
+
+  proof ends_differ(self)
+  adjustment.adjust(@screen().accepted())
+}
+
+proof fn ends_differ(survey: Survey) {
+  claim every at in 0..survey.lines.size {
+    every later in at + 1..survey.lines.size {
+      survey.lines[at].latest.ends() < survey.lines[later].latest.ends()
+    }
+  }
+}
 
 pub fn Survey.crew_of(self, ends: Ends) -> Str {
   @lines[@lines.partition_point(measured => measured.latest.ends() < ends)].crew

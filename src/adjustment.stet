@@ -15,6 +15,11 @@ pub fn adjust(take lines: List<Line>) -> Plan {
     any line in old lines { line.ends == ends and line.walk == walk }
   }
 
+  // A stone with no line has no position.
+  claim every stone, _ in result.spots {
+    any line in old lines { line.ends_at(stone) }
+  }
+
   network = Network(lines)
   tree = network.sweep().filter(step => step.is_first_visit).map(step => step.link)
   positions = within_allowances(network, most_likely_positions(network, tree))

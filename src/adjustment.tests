@@ -25,6 +25,21 @@ test "each group of stones is measured from its lowest one" {
   expect adjust([]).spots.is_empty()
 }
 
+test "a stone's origin is the lowest stone that it's joined to" (seed: Int) {
+  var rng = random.new(seed), lowest = List.filled_by(21, stone => stone)
+  lines = tangle(edit rng, 20, 100).filter(_ => rng.chance(0.5))
+  for _ in lines {
+    for line in lines {
+      (a, b) = line.ends
+      least = min(lowest[a], lowest[b])
+      lowest[a] = least
+      lowest[b] = least
+    }
+  }
+
+  for stone, spot in adjust(lines).spots { expect spot.origin == lowest[stone] }
+}
+
 test "a line isn't given more than its allowance, even where least squares would" {
   // Least squares alone would give this line 2/5 of the 240 mm.
   lines = with_error(grid(2, 3), (2, 5), Offset { north: 240 })

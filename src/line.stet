@@ -1,6 +1,6 @@
 // A reading as the arithmetic sees it, and the tolerance that it's held to.
 import ./geometry { Offset }
-import ./reading { Ends, Reading }
+import ./reading { Ends, Reading, Stone }
 
 // What a line may be off by however short it is, for setting up over a stone.
 const base_allowance_mm = 10
@@ -26,6 +26,8 @@ pub fn Walk.closes(self) -> Bool { @offset.extent() <= @allowance }
 // `walk` leads from the first of its ends to the second. A line is confirmed if its last two
 // readings agree.
 pub data Line { ends: Ends, walk: Walk, is_confirmed: Bool = false }
+
+pub spec fn Line.ends_at(self, stone: Stone) -> Bool { stone == @ends.0 or stone == @ends.1 }
 
 pub fn of(latest: Reading, ratio: Ratio, previous: Reading? = none) -> Line {
   // Only the latest reading counts. All that the previous one can do is to confirm it.

@@ -29,6 +29,9 @@ pub type Network {
 
 pub fn Network.new(take lines: List<Line>) -> Network {
   claim result.lines == old lines
+  claim every stone in result.stones {
+    any line in result.lines { line.ends_at(stone) }
+  }
 
   var node_of = Map<Stone, Node>()
   for line in lines {

@@ -10,6 +10,13 @@ pub type Plan { pub readonly spots: Map<Stone, Spot>, pub readonly walks: Map<En
   // No line has been stretched by more than its allowance.
   claim every ends, walk in @walks { is_within_allowance(@spots, ends, walk) }
 
+  // Both ends of a line are measured from the same stone, which is at zero and isn't above them.
+  claim every ends, _ in @walks { @spots.get(ends.0)?.origin == @spots.get(ends.1)?.origin }
+  claim every stone, spot in @spots {
+    spot.origin <= stone
+      and @spots.get(spot.origin) == Spot { origin: spot.origin, position: Offset {} }
+  }
+
 spec fn coordinate(spots: Map<Stone, Spot>, stone: Stone, axis: Axis) -> Int {
   spots.get(stone)?.position.along(axis) else 0
 }
@@ -23,8 +30,8 @@ spec fn is_within_allowance(spots: Map<Stone, Spot>, ends: Ends, walk: Walk) -> 
     and -walk.allowance <= east <= walk.allowance
 }
 
-// Panics if the spots would stretch any line beyond its allowance, so that a mistake in the
-// adjustment can't become a wrong map.
+// Panics if the spots would stretch any line beyond its allowance, or mix up their origins, so that
+// a mistake in the adjustment can't become a wrong map.
 pub fn Plan.new(take spots: Map<Stone, Spot>, lines: [Line]) -> Plan {
   // The plan has just these lines, as they were measured.
   claim every line in lines { result.has_line(line.ends) }
@@ -32,9 +39,17 @@ pub fn Plan.new(take spots: Map<Stone, Spot>, lines: [Line]) -> Plan {
     any line in lines { line.ends == ends and line.walk == walk }
   }
 
+  claim result.spots == old spots
+
+  for stone, spot in spots {
+    if spot.origin > stone or not is_origin(spots, spot.origin) {
+      panic("a stone has a false origin")
+    }
+  }
+
   var walks = Map<Ends, Walk>()
   for line in lines {
-    if not fits(spots, line.ends, line.walk) { panic("the adjustment overstretched a line") }
+    if not fits(spots, line.ends, line.walk) { panic("a line doesn't fit its stones") }
     walks[line.ends] = line.walk
   }
 
@@ -45,10 +60,15 @@ pub fn Plan.has_line(self, ends: Ends) -> Bool { @walks.has(ends) }
 
 pub fn Plan.position(self, stone: Stone) -> Offset? { @spots.get(stone)?.position }
 
+fn is_origin(spots: Map<Stone, Spot>, stone: Stone) -> Bool {
+  spots.get(stone) == Spot { origin: stone, position: Offset {} }
+}
+
 fn fits(spots: Map<Stone, Spot>, ends: Ends, walk: Walk) -> Bool {
   from = spots.get(ends.0) else return false
   to = spots.get(ends.1) else return false
-  to.position.minus(from.position).minus(walk.offset).extent() <= walk.allowance
+  from.origin == to.origin
+    and to.position.minus(from.position).minus(walk.offset).extent() <= walk.allowance
 }
 
 // ## Why no blunder can be spread

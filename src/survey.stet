@@ -65,6 +65,11 @@ pub fn Survey.plan(self) -> Plan {
     }
   }
 
+  // A stone whose lines are all on the list has no coordinates.
+  claim every stone, _ in result.spots {
+    any ends, _ in result.walks { stone == ends.0 or stone == ends.1 }
+  }
+
   proof ends_differ(self)
   adjustment.adjust(@screen().accepted())
 }

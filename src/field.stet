@@ -57,6 +57,16 @@ pub fn Field.status(self, plan: Plan) -> Status {
   // A field never gets an area from measurements that miss by more than the tolerance.
   claim if result is :closed(_) { plan.closes(@route()) }
 
+  // Its area, and whether it's crossed, come from the very corners that `corners` gives.
+  claim if @corners(plan) is some(ring) {
+    area = polygon.double_enclosed(ring)
+    if polygon.touches_itself(ring) or area == 0 {
+      result is :crossed
+    } else {
+      result is :closed(found) and found == area
+    }
+  }
+
   corners = @corners(plan) else return :open
   proof every_loop_closes(plan, @route())
   if polygon.is_simple(corners) { :closed(polygon.double_area(corners)) } else { :crossed }

@@ -20,6 +20,8 @@ type SquareMetres = Decimal(2)
 
 // Rounds to the nearest hundredth, which is 10,000 square millimetres.
 fn square_metres(double_area: i128) -> SquareMetres {
+  claim if double_area >= 0 { -10_000 < result.units * 20_000 - double_area <= 10_000 }
+
   SquareMetres.units(Int((double_area + 10_000) / 20_000))
 }
 

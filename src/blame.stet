@@ -8,6 +8,15 @@ import ./network { LineIndex, Link, Network, Node }
 // Returns the lines of `bad_loop` that could hold its blunder, of which there's at least one.
 // Detours keep off the lines that are set aside.
 pub fn suspects(network: Network, is_set_aside: [Bool], bad_loop: [Link]) -> List<LineIndex> {
+  claim every index in result {
+    any link in bad_loop { link.line == index }
+  }
+
+  // A crew is never sent back to just the lines that have been confirmed, while the loop has
+  // others.
+  claim result.any(index => network.lines.get(index)?.is_confirmed == false)
+    or result == bad_loop.map(link => link.line)
+
   var from_start: List<Walk> = [Walk {}]
   for at, link in bad_loop { from_start.push(from_start[at].then(link.walk)) }
 

@@ -1,7 +1,13 @@
 import random
-import ./line { Line }
-import ./network { walk_along }
+import ./line { Line, Walk }
 import ./villages { grid, with_error }
+
+fn walk_along(links: [Link]) -> Walk {
+  var walk = Walk {}
+  for link in links { walk = walk.then(link.walk) }
+
+  walk
+}
 
 // Joins the lines in order, and checks whichever answer comes: a bad loop, or a placing.
 fn all_join(take lines: List<Line>) -> Bool {

@@ -1,5 +1,6 @@
 // The lines joined up at their stones.
 import ./line { Line, Walk }
+import ./loops { Leg }
 import ./reading { Stone }
 
 // A position in a network's `stones`, and one in its `lines`.
@@ -11,13 +12,6 @@ pub data Link { line: LineIndex, from: Node, to: Node, walk: Walk }
 
 pub fn Link.reversed(self) -> Link {
   Link { line: @line, from: @to, to: @from, walk: @walk.reversed() }
-}
-
-pub fn walk_along(links: [Link]) -> Walk {
-  var walk = Walk {}
-  for link in links { walk = walk.then(link.walk) }
-
-  walk
 }
 
 pub type Network {
@@ -53,6 +47,10 @@ pub fn Network.new(take lines: List<Line>) -> Network {
   }
 
   Network { lines, stones, links, exits }
+}
+
+pub fn Network.leg(self, link: Link) -> Leg {
+  Leg { line: @lines[link.line], is_backward: link.from != @links[link.line].from }
 }
 
 // A step of a sweep over the network. It either reaches a new node, or closes a loop.

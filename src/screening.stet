@@ -3,11 +3,20 @@ import ./blame
 import ./fit { Fit }
 import ./geometry { Offset }
 import ./line { Line, Walk }
-import ./network { Link, Network, Node, walk_along }
+import ./loops { Leg }
+import ./network { Link, Network, Node }
 import ./reading { Ends }
 
 // A line to measure again. It's one of `among` lines that could be why `bad_loop` doesn't close.
-pub data Suspect { line: Line, among: Size, bad_loop: Walk }
+pub data Suspect { line: Line, among: Size, bad_loop: Walk, legs: ProofOnly<List<Leg>> }
+
+// Whether the suspect is on a bad loop of these lines, which misses by as much as it says.
+pub spec fn Suspect.is_on_bad_loop(self, lines: [Line]) -> Bool {
+  loops.is_bad_loop(@legs)
+    and loops.adds_up_to(@legs, @bad_loop)
+    and @legs.any(leg => leg.line == @line)
+    and @legs.all(leg => lines.has(leg.line))
+}
 
 // Each line is either accepted or suspect, and every loop of accepted lines closes.
 pub type Screening { network: Network, suspicions: List<Suspect?> }
@@ -15,7 +24,9 @@ pub type Screening { network: Network, suspicions: List<Suspect?> }
 
 spec fn are_about(suspicions: [Suspect?], lines: [Line]) -> Bool {
   suspicions.size == lines.size and every index, suspicion in suspicions {
-    if suspicion is some(suspect) { suspect.line == lines[index] }
+    if suspicion is some(suspect) {
+      suspect.line == lines[index] and suspect.is_on_bad_loop(lines)
+    }
   }
 }
 
@@ -57,6 +68,8 @@ pub fn Screening.suspects(self) -> List<Suspect> {
   claim every suspect in result {
     any index, line in @lines() { line == suspect.line and @is_suspect(index) }
   }
+
+  claim every suspect in result { suspect.is_on_bad_loop(@lines()) }
 
   @suspicions.filter_map(suspicion => suspicion)
 }
@@ -107,11 +120,17 @@ fn find_suspects(network: Network) -> List<Suspect?> {
     // The blame may fall on lines that joined earlier, and then this one gets another try.
     while not is_set_aside[step.link.line] and fit.join(network, step.link) is some(links) {
       blamed = blame.suspects(network, is_set_aside, links)
-      bad_loop = walk_along(links)
+      legs = links.map(link => network.leg(link))
+      bad_loop = loops.misclosure(legs) else panic("lines were blamed for what isn't a bad loop")
       for index in blamed {
         fit.leave_out(index)
         is_set_aside[index] = true
-        suspicions[index] = Suspect { line: network.lines[index], among: blamed.size, bad_loop }
+        suspicions[index] = Suspect {
+          line: network.lines[index],
+          among: blamed.size,
+          bad_loop,
+          legs: proof_only(legs),
+        }
       }
     }
   }

@@ -43,6 +43,9 @@ pub fn Survey.suspects(self) -> List<Suspect> {
     }
   }
 
+  // No crew is sent back to a line that isn't on a bad loop of saved lines.
+  claim every suspect in result { suspect.is_on_bad_loop(@screen().lines()) }
+
   @screen().suspects()
 }
 

@@ -1,6 +1,7 @@
 // The village's map: one position for each stone, and the lines that went into it.
 import ./geometry { Axis, Offset }
 import ./line { Line, Walk }
+import ./loops { Leg }
 import ./reading { Ends, Stone, ends_of }
 
 // `origin` is the lowest stone that this one is joined to, and `position` is measured from there.
@@ -116,4 +117,31 @@ proof fn errors_add_up(plan: Plan, route: [Stone], axis: Axis) {
   claim -plan.tolerance(route) <= end - start - plan.measured(route, axis) <= plan.tolerance(route)
 
   if route.size > 1 { errors_add_up(plan, route[..route.size - 1], axis) }
+}
+
+pub spec fn Plan.has_legs(self, legs: [Leg]) -> Bool {
+  every leg in legs { @walks.get(leg.line.ends) == leg.line.walk }
+}
+
+// The same goes for a loop that's given by its lines.
+pub proof fn has_no_bad_loop(plan: Plan, legs: [Leg]) {
+  require plan.has_legs(legs)
+
+  claim not loops.is_bad_loop(legs)
+
+  if legs.size > 0 and loops.are_joined(legs) { errors_of_legs_add_up(plan, legs) }
+}
+
+proof fn errors_of_legs_add_up(plan: Plan, legs: [Leg]) {
+  require legs.size > 0 and plan.has_legs(legs) and loops.are_joined(legs)
+
+  spec start = legs[0].from()
+  spec end = legs[legs.size - 1].to()
+  spec north = coordinate(plan.spots, end, :north) - coordinate(plan.spots, start, :north)
+  spec east = coordinate(plan.spots, end, :east) - coordinate(plan.spots, start, :east)
+
+  claim -loops.tolerance(legs) <= north - loops.northing(legs) <= loops.tolerance(legs)
+  claim -loops.tolerance(legs) <= east - loops.easting(legs) <= loops.tolerance(legs)
+
+  if legs.size > 1 { errors_of_legs_add_up(plan, legs[..legs.size - 1]) }
 }

@@ -1,7 +1,9 @@
 // The survey at one moment. Each reply is worked out from just one of these.
 import ./adjustment
+import ./field { Field }
 import ./line { Ratio, walk_of }
-import ./plan { Plan }
+import ./loops { Leg }
+import ./plan { Plan, has_no_bad_loop }
 import ./reading { Ends }
 import ./screening { Screening, Suspect }
 import ./state { Measured, State }
@@ -77,14 +79,44 @@ pub fn Survey.plan(self) -> Plan {
   adjustment.adjust(@screen().accepted())
 }
 
+pub fn Survey.crew_of(self, ends: Ends) -> Str {
+  @lines[@lines.partition_point(measured => measured.latest.ends() < ends)].crew
+}
+
+// ## What must never happen to the saved readings
+
+spec fn Survey.has_leg(self, leg: Leg) -> Bool {
+  any measured in @lines {
+    measured.latest.ends() == leg.line.ends and walk_of(measured.latest, @ratio) == leg.line.walk
+  }
+}
+
+// No bad loop goes unnoticed: a crew is sent back to at least one of its lines.
+pub proof fn bad_loops_are_listed(survey: Survey, legs: [Leg]) {
+  require loops.is_bad_loop(legs) and every leg in legs { survey.has_leg(leg) }
+
+  claim if survey.plan() returns _ and survey.suspects() returns suspects {
+    any leg in legs { is_listed(suspects, leg.line.ends) }
+  }
+
+  ends_differ(survey)
+  if survey.plan() returns map and map.has_legs(legs) { has_no_bad_loop(map, legs) }
+}
+
+// A field is never held up for a reason that nobody is told, and never closes without a side.
+pub proof fn open_fields_have_work_to_do(survey: Survey, field: Field) {
+  claim if survey.plan() returns map and survey.suspects() returns suspects {
+    (field.status(map) is :open) == any at in 0..field.stones.size {
+      is_listed(suspects, field.side(at))
+        or not survey.lines.any(measured => measured.latest.ends() == field.side(at))
+    }
+  }
+}
+
 proof fn ends_differ(survey: Survey) {
   claim every at in 0..survey.lines.size {
     every later in at + 1..survey.lines.size {
       survey.lines[at].latest.ends() < survey.lines[later].latest.ends()
     }
   }
-}
-
-pub fn Survey.crew_of(self, ends: Ends) -> Str {
-  @lines[@lines.partition_point(measured => measured.latest.ends() < ends)].crew
 }

@@ -1,5 +1,5 @@
 import random
-import ./villages { bad_loops, grid, line_of, tangle, with_error }
+import ./villages { all_loops, bad_loops, bricks, grid, line_of, tangle, with_error, with_noise }
 
 const ten_metres = Offset { east: 10_000 }
 
@@ -111,5 +111,54 @@ test "measuring what's listed again always gets rid of the bad loops" (seed: Int
     }
 
     expect lines != before
+  }
+}
+
+// ## Fields that are laid like bricks, and lines that have been confirmed
+
+fn with_some_confirmed(take lines: List<Line>, edit rng: random.Rng) -> List<Line> {
+  share = rng.float()
+  for edit line in lines { line.is_confirmed = rng.chance(share) }
+
+  lines
+}
+
+// Either a tangle or eight bricks, which have 28 stones.
+fn small_village(edit rng: random.Rng, percent: Int) -> List<Line> {
+  if rng.chance(0.5) { return tangle(edit rng, 9, percent) }
+  with_noise(bricks(4, 7), edit rng, percent)
+}
+
+test "among bricks, a gross blunder lists just the lines shared by all the bad loops" {
+  good = bricks(4, 7)
+  wrong = good[each(0..35)].ends
+  loops = all_loops(good).filter(ring => ring.has(wrong))
+  shared = good.map(line => line.ends).filter(ends => loops.all(ring => ring.has(ends)))
+  expect listed(with_error(good, wrong, ten_metres)) == if loops.is_empty() { [] } else { shared }
+}
+
+test "a lone blunder that spoils a loop is listed, whichever lines are confirmed" (seed: Int) {
+  var rng = random.new(seed)
+  good = with_some_confirmed(small_village(edit rng, 100), edit rng)
+  wrong = rng.choice(good) else return
+  lines = with_error(good, wrong.ends, villages.random_offset(edit rng, 2_000))
+  expect listed(lines).has(wrong.ends) == not bad_loops(lines).is_empty()
+}
+
+test "with many errors and some lines confirmed, each standing agrees with every loop" (seed: Int) {
+  var rng = random.new(seed)
+  lines = with_some_confirmed(small_village(edit rng, 100 + rng.below(400)), edit rng)
+  screening = screen(lines)
+  accepted = screening.accepted()
+  expect bad_loops(accepted).is_empty()
+
+  (bad, good) = (bad_loops(lines), all_loops(accepted))
+  for line in lines {
+    standing = screening.standing(line.ends)
+    if not accepted.has(line) {
+      expect standing == :suspect and bad.any(ring => ring.has(line.ends))
+    } else {
+      expect standing == if good.any(ring => ring.has(line.ends)) { :closed } else { :open }
+    }
   }
 }

@@ -24,14 +24,49 @@ pub fn grid(rows: Int, columns: Int) -> List<Line> {
   lines
 }
 
+// Fields of 200 m by 100 m, laid like bricks, so that no more than three lines meet at a stone. The
+// stones are numbered as in a grid, and `bricks(3, 5)` is:
+//     11 -- 12 -- 13 -- 14 -- 15
+//            |           |
+//      6 --  7 --  8 --  9 -- 10
+//      |           |           |
+//      1 --  2 --  3 --  4 --  5
+pub fn bricks(rows: Int, columns: Int) -> List<Line> {
+  require columns % 2 == 1
+
+  grid(rows, columns).filter(line => line.ends.1 == line.ends.0 + 1 or line.ends.0 % 2 == 1)
+}
+
+// The six corners of each of those fields.
+pub fn brick_fields(rows: Int, columns: Int) -> List<List<Stone>> {
+  var fields = List<List<Stone>>()
+  for first in 1..=(rows - 1) * columns by 2 {
+    if (first - 1) % columns >= columns - 2 { continue }
+    above = first + columns
+    fields.push([first, first + 1, first + 2, above + 2, above + 1, above])
+  }
+
+  fields
+}
+
 pub fn with_error(take lines: List<Line>, ends: Ends, error: Offset) -> List<Line> {
   edit line = lines.first_where(each => each.ends == ends) else panic("there's no such line")
   line.walk.offset = line.walk.offset.plus(error)
   lines
 }
 
-fn random_offset(edit rng: random.Rng, most: Int) -> Offset {
+pub fn random_offset(edit rng: random.Rng, most: Int) -> Offset {
   Offset { north: rng.below(2 * most + 1) - most, east: rng.below(2 * most + 1) - most }
+}
+
+// Puts each line off by up to `percent` of its allowance.
+pub fn with_noise(take lines: List<Line>, edit rng: random.Rng, percent: Int) -> List<Line> {
+  for edit line in lines {
+    error = random_offset(edit rng, line.walk.allowance * percent / 100)
+    line.walk.offset = line.walk.offset.plus(error)
+  }
+
+  lines
 }
 
 // Lines between random pairs of stones, so there may be spurs, crossings and separate groups. Each
@@ -62,6 +97,11 @@ pub fn bad_loops(lines: [Line]) -> List<List<Ends>> {
   }
 
   found
+}
+
+// The same for all of the loops, since none can close within a tolerance that's below zero.
+pub fn all_loops(lines: [Line]) -> List<List<Ends>> {
+  bad_loops(lines.map(line => Line { ..line, walk: Walk { allowance: -1 } }))
 }
 
 data Route {

@@ -146,6 +146,16 @@ test "neighbors share the adjusted coordinates of their stones" {
   })
 }
 
+test "a field whose stones are out of order has corners, but no area" {
+  with_server(() => {
+    expect send("asha", book(outer_lines + ["1 5 141.421 45", "2 4 141.421 315"]))
+      == "OK remeasure=0"
+    expect send("supervisor", "FIELD twisted 1 2 4 5") == "OK"
+    expect send("asha", "AREAS") == "OK 1\ntwisted crossed"
+    expect send("asha", "CORNERS twisted").starts_with("OK 4\n")
+  })
+}
+
 test "only the supervisor names fields" {
   with_server(() => {
     expect send("asha", "FIELD mine 1 2 3") == "ERR denied"
@@ -295,5 +305,200 @@ test "the server doesn't start with a name that would break up a reply" {
     since = checkpoint()
     start([`TOKENS={"the-token-of-crew-one": "crew one"}`])
     expect since.exit_codes() == [2]
+  })
+}
+
+// ## The server against a plain model
+// The model calls none of the server's code. Its lines all run due north or east, so it needs no
+// trigonometry either.
+
+table Boundary | low: Int | high: Int | is_north: Bool {
+  southwest    | 1        | 2         | false
+  west         | 1        | 4         | true
+  southeast    | 2        | 3         | false
+  middle       | 2        | 5         | true
+  east         | 3        | 6         | true
+  northwest    | 4        | 5         | false
+  northeast    | 5        | 6         | false
+}
+
+// Of the different lengths, only the first two are near enough to confirm each other.
+table Length | mm: Int {
+  exact      | 100_000
+  close      | 100_110
+  doubtful   | 100_300
+  gross      | 110_000
+}
+
+table Plot | stones: Str {
+  eastern  | "2 3 6 5"
+  western  | "1 2 5 4"
+  whole    | "1 2 3 6 5 4"
+}
+
+type Crew = asha | bala
+data Shot { boundary: Boundary, length: Length, is_backward: Bool }
+data Kept { crew: Crew, latest: Shot, previous: Shot? }
+type Shots = List<Shot> where it.size <= 4
+
+type Action =
+  | line(Crew, Shot)
+  | book(Crew, Shots)
+  | drop_line(Boundary)
+  | name(Plot)
+  | drop_field(Plot)
+  | power_loss
+
+type Actions = List<Action> where it.size <= 10
+
+data Model { lines: Map<Boundary, Kept> = Map(), plots: Set<Plot> = Set() }
+
+fn Shot.row(self) -> Text {
+  (low, high) = (@boundary.low, @boundary.high)
+  bearing = (if @boundary.is_north { 0 } else { 90 }) + if @is_backward { 180 } else { 0 }
+  stones = if @is_backward { "{high} {low}" } else { "{low} {high}" }
+  "{stones} {@length.mm / 1_000}.{(@length.mm % 1_000).zero_pad(3)} {bearing}.000000"
+}
+
+fn Shot.allowance(self) -> Int { 10 + @length.mm / 2_000 }
+
+fn Kept.is_confirmed(self) -> Bool {
+  earlier = @previous else return false
+  (earlier.length.mm - @latest.length.mm).abs() <= earlier.allowance() + @latest.allowance()
+}
+
+fn Model.record(edit self, crew: Crew, shot: Shot) {
+  earlier = @lines.get(shot.boundary)
+  if earlier?.crew == crew and earlier?.latest == shot { return }
+  @lines[shot.boundary] = Kept { crew, latest: shot, previous: earlier?.latest }
+}
+
+// Takes the action on both the server and the model.
+fn Model.act(edit self, action: Action) {
+  match action {
+    :line(crew, shot) => {
+      expect send(crew.name, "LINE {shot.row()}").starts_with("OK ")
+      @record(crew, shot)
+    }
+    :book(crew, shots) => {
+      rows = shots.map(shot => "\n{shot.row()}").join("")
+      expect send(crew.name, "BOOK {shots.size}{rows}").starts_with("OK ")
+      for shot in shots { @record(crew, shot) }
+    }
+    :drop_line(boundary) => {
+      expected = if @lines.swap_remove(boundary) is none { "ERR missing" } else { "OK" }
+      expect send("supervisor", "DROP LINE {boundary.high} {boundary.low}") == expected
+    }
+    :name(plot) => {
+      expect send("supervisor", "FIELD {plot.name} {plot.stones}") == "OK"
+      @plots.add(plot)
+    }
+    :drop_field(plot) => {
+      expected = if @plots.swap_remove(plot) { "OK" } else { "ERR missing" }
+      expect send("supervisor", "DROP FIELD {plot.name}") == expected
+    }
+    :power_loss => {
+      power_loss()
+      start([])
+      for name in ["asha", "bala", "supervisor"] {
+        close(name)
+        sign_in(name, name)
+      }
+    }
+  }
+}
+
+fn rows_of(request: Str) -> List<Text> {
+  rows = send("supervisor", request).lines()
+  expect rows[0] == "OK {rows.size - 1}"
+  rows[1..].map(row => "{row}")
+}
+
+// The row of a listing that begins with these words.
+fn row_for(rows: [Text], words: Str) -> Text? {
+  rows.first_where(row => row.starts_with("{words} "))
+}
+
+// A stone's northing and easting in millimetres, from the rows of STONES or CORNERS.
+fn place_of(rows: [Text], stone: Int) -> (Int, Int) {
+  row = row_for(rows, "{stone}") else panic("the stone has no coordinates")
+  numbers = row.replace(".", "").words().filter_map(word => word.to_int())
+  (numbers[1], numbers[2])
+}
+
+// Each line is kept as it was sent, and is either listed or agrees with the coordinates.
+fn Model.check_lines(self, list: [Text], stones: [Text]) {
+  all_kept = Boundary.all.filter_map(boundary => @lines.get(boundary))
+  expect rows_of("LINES") == all_kept.map(kept => "{kept.latest.row()} {kept.crew.name}")
+
+  var listed = 0
+  for kept in all_kept {
+    (boundary, mm) = (kept.latest.boundary, kept.latest.length.mm)
+    if row_for(list, "{boundary.low} {boundary.high} {kept.crew.name}") is some(row) {
+      expect row.ends_with(" confirmed") == kept.is_confirmed()
+      listed += 1
+      continue
+    }
+
+    (from, to) = (place_of(stones, boundary.low), place_of(stones, boundary.high))
+    (north, east) = if boundary.is_north { (mm, 0) } else { (0, mm) }
+    expect max((to.0 - from.0 - north).abs(), (to.1 - from.1 - east).abs())
+      <= kept.latest.allowance()
+  }
+
+  expect listed == list.size
+}
+
+// A field's sides agree with the list, its corners with the stones, and its area with its corners.
+fn Model.check_field(self, plot: Plot, list: [Text], stones: [Text], areas: [Text]) {
+  ring = plot.stones.words().filter_map(word => word.to_int())
+  sides = rows_of("SIDES {plot.name}")
+  var is_closed = true
+  for at, stone in ring {
+    next = ring[(at + 1) % ring.size]
+    ends = "{min(stone, next)} {max(stone, next)}"
+    is_measured = @lines.any((boundary, _) => "{boundary.low} {boundary.high}" == ends)
+    is_listed = row_for(list, ends) is not none
+    expect (sides[at] == "{ends} unmeasured") == not is_measured
+    expect (sides[at] == "{ends} suspect") == is_listed
+    if is_listed or not is_measured { is_closed = false }
+  }
+
+  if not is_closed {
+    expect areas.has("{plot.name} open") and send("asha", "CORNERS {plot.name}") == "ERR open"
+    return
+  }
+
+  corners = rows_of("CORNERS {plot.name}")
+  var twice = 0
+  for at, stone in ring {
+    expect corners[at].starts_with("{stone} ")
+      and place_of(corners, stone) == place_of(stones, stone)
+    (here, next) = (place_of(corners, stone), place_of(corners, ring[(at + 1) % ring.size]))
+    twice += here.1 * next.0 - here.0 * next.1
+  }
+
+  hundredths = (twice + 10_000) / 20_000
+  expect areas.has("{plot.name} closed {hundredths / 100}.{(hundredths % 100).zero_pad(2)}")
+}
+
+test "the replies agree with a plain model, and with each other" (actions: Actions) {
+  // It starts with every field closed, which random actions would seldom reach.
+  var opening = Plot.all.map(plot => Action.name(plot))
+  for boundary in Boundary.all {
+    opening.push(:line(:asha, Shot { boundary, length: :exact, is_backward: false }))
+  }
+
+  with_server(() => {
+    var model = Model {}
+    for action in opening { model.act(action) }
+
+    for action in actions {
+      model.act(action)
+      (list, stones, areas) = (rows_of("REMEASURE"), rows_of("STONES"), rows_of("AREAS"))
+      model.check_lines(list, stones)
+      expect areas.size == model.plots.size
+      for plot in model.plots { model.check_field(plot, list, stones, areas) }
+    }
   })
 }

@@ -98,6 +98,15 @@ def grid(rows, columns):
     return truth, lines
 
 
+def bricks(rows, columns):
+    """The same for six-sided fields that are laid like bricks, and those fields' corners."""
+    truth, lines = grid(rows, columns)
+    assert columns % 2 == 1
+    firsts = [s for s in range(1, (rows - 1) * columns, 2) if (s - 1) % columns < columns - 2]
+    fields = {f"f{s}": [s, s + 1, s + 2, s + columns + 2, s + columns + 1, s + columns] for s in firsts}
+    return truth, [(a, b) for a, b in lines if b == a + 1 or a % 2 == 1], fields
+
+
 def village():
     """Four crews make 100 scattered blunders, and then measure again what they're told to."""
     size = 158
@@ -137,6 +146,31 @@ def village():
             assert math.dist(place, truth[int(stone)]) < 0.03, stone
 
 
+def brick_village():
+    """The blunders are on any lines at all, so some may only be listed in a later round."""
+    truth, lines, fields = bricks(182, 183)
+    blunders = {line: rng.uniform(1, 20) for line in rng.sample(lines, 100)}
+    with server("bricks") as supervisor:
+        upload([measure(truth, *line, blunders.get(line, 0)) for line in lines])
+        name_fields(fields)
+        for name, status, *area in supervisor.rows("AREAS"):
+            assert status == "open" or abs(float(area[0]) - true_area(truth, fields[name])) < 3, name
+
+        crew, began, good = Client("asha"), time.monotonic(), [l for l in lines if l not in blunders]
+        for line in good[:10]:
+            assert crew.ask(f"LINE {measure(truth, *line)}").startswith("OK "), line
+        print(f"  LINE: {(time.monotonic() - began) / 10:.3f} s each")
+
+        sent_back = []
+        while listed := [(int(row[0]), int(row[1])) for row in supervisor.rows("REMEASURE")]:
+            sent_back += listed
+            assert len(sent_back) < 2 * len(blunders)
+            crew.send_book([measure(truth, *line) for line in listed])
+
+        assert set(blunders) <= set(sent_back)
+        assert [row[1] for row in supervisor.rows("AREAS")] == ["closed"] * len(fields)
+
+
 def long_traverse():
     """One loop through every stone, which can't tell which of its lines holds a blunder."""
     turns = {stone: stone / MAX_LINES * math.tau for stone in range(1, MAX_LINES + 1)}
@@ -172,6 +206,16 @@ def sloppy():
         supervisor.rows("STONES")
 
 
+def blundered():
+    """One line in ten is far out, while the rest hold together. This is the slowest known case."""
+    truth, lines, _ = bricks(182, 183)
+    blunders = {line: rng.uniform(100, 2_000) for line in rng.sample(lines, len(lines) // 10)}
+    with server("blundered") as supervisor:
+        upload([measure(truth, *line, blunders.get(line, 0)) for line in lines])
+        assert len(supervisor.rows("REMEASURE")) > len(blunders) // 2
+        supervisor.rows("STONES")
+
+
 def nonsense():
     """Every reading is a blunder."""
     shapes = {"grid": grid(158, 158)[1], "ladder": grid(2, 16_667)[1]}
@@ -184,7 +228,8 @@ def nonsense():
 
 
 if __name__ == "__main__":
-    for case in [sloppy, nonsense] if "--slow" in sys.argv else [village, long_traverse, ladder]:
+    quick, slow = [village, long_traverse, ladder, brick_village], [sloppy, nonsense, blundered]
+    for case in slow if "--slow" in sys.argv else quick:
         began = time.monotonic()
         print(case.__name__, flush=True)
         case()

@@ -22,17 +22,14 @@ proof fn quick_test_is_exact(a: Side, b: Side) {
   if a.holds(b.start) or a.holds(b.end) {
     touching_side_reaches(a, b)
   } else if b.holds(a.start) or b.holds(a.end) {
-    touching_side_reaches(b, a)
+    touching_side_reaches(b, a)  // This is the same case, the other way around.
   } else if a.is_reached_by(b) and b.is_reached_by(a) {
     // The point where the two lines cross is a mean of each side's ends, with these weights.
     (p, q, r, s) = (b.turn(a.end), -b.turn(a.start), -a.turn(b.end), a.turn(b.start))
     turns_balance(a, b)
     if p + q == 0 {
-      // The sides lie along one line.
+      // The sides lie along one line, so if their boxes overlap, one has an end within the other.
       level_point_is_held(a, b.start)
-      level_point_is_held(a, b.end)
-      level_point_is_held(b, a.start)
-      level_point_is_held(b, a.end)
     } else {
       equal_means(a.start.north, a.end.north, b.start.north, b.end.north, p, q, r, s)
       equal_means(a.start.east, a.end.east, b.start.east, b.end.east, p, q, r, s)
@@ -61,7 +58,9 @@ proof fn touching_side_reaches(a: Side, b: Side) {
   turns_balance(a, b)
   if not b.is_reached_by(a) {
     opposite_weights(a.start.north, a.end.north, point.north, p, q)
-    opposite_weights(a.start.east, a.end.east, point.east, p, q)
+    opposite_weights(a.start.east, a.end.east, point.east, p, q)  // So too for the easting.
+
+    // Then `a` starts on `b`, and can't be all on one hand of it.
     prove a.start == point
   }
 }

@@ -1,6 +1,11 @@
 # Notes
 
 ## Open questions about the spec
+- **May the supervisor see areas while the list isn't empty?** Here they may, for fields with no side
+  on it. But a blunder can hide behind a listed one, and is then spread until that has been measured
+  again, which rule 2 read strictly forbids. The readings alone can't always show it. Holding back
+  every area until the list is empty would keep it from the supervisor, but would let one bad line
+  hold up the village. README.md has the cases, under "Where rule 2 stops".
 - **What is the tolerance?** The spec gives none. Here a loop may miss by 10 mm for each of its
   lines plus 1 part in 2,000 of its length, and the ratio is a setting. The northing and the easting
   are each held to that separately, so a diagonal miss can pass at up to 1.41 times as much.
@@ -29,6 +34,7 @@
   crew sending the same reading again is taken for a retry, and confirms nothing.
 - Only a line's last two readings are kept. Dropping the line forgets both.
 - An area is never final. A later line can shift it slightly, or open its field again.
+- A book may have a line twice, and its rows then count as readings in that order.
 - A stone whose lines are all on the list has no coordinates.
 - Fields aren't compared with each other, so one may lie inside another or overlap it.
 - A connection is closed after an hour of silence, or if a request or a book takes over a minute to

@@ -79,24 +79,74 @@ n rows.
 - After `ERR down`, `ERR busy` or no reply, a write may or may not have been saved, so send it again.
   A `LINE` gets `ERR missing` if the supervisor dropped it before it was tested.
 
-In a full village with 100 blunders, a `LINE` takes about 35 ms and `AREAS` 0.6 s. If most of its
-readings are bad, each takes up to 3 s.
+## How long it takes
+Each reply is worked out afresh, so its time depends on the survey's size and on its blunders, each of
+which can make the search go over the whole village. These were measured on four cores, with close to
+50,000 lines. `AREAS`, `CORNERS` and `STONES` take about 2 s more than a `LINE`.
+
+| Blunders, on random lines | One `LINE`, `BOOK` or `REMEASURE` |
+|-|-|
+| None | 0.03 s |
+| 100, of 1 to 20 m | 0.1 to 0.5 s, whether the fields are laid like bricks or in a grid |
+| 3% of the lines, of 1 to 20 m | 4 s |
+| 10% of the lines, of 100 to 2,000 m | 18 s, which is the slowest case that's known |
+| Most of the lines | 1 to 5 s |
+
+## Where rule 2 stops
+NOTES.md's rule 2 is that an error beyond the tolerance is never spread among good measurements. What
+holds is that every bad loop has a line on the list, and that the map moves no line by more than its
+allowance. **That doesn't put every blunder on the list.** Where two are close together:
+- One can hide behind the other. Once its neighbor is set aside, it may be left in no loop, or only
+  in longer ones that allow it. In the second case its standing is `closed`, and it's spread among
+  those loops' lines. A field whose own loop it spoils stays open, but other fields' stones shift.
+- Two that cancel out can pass for one blunder in a good line. That line is listed, and the search
+  only widens once it's confirmed. A field whose own loop they both lie on gets a wrong area meanwhile.
+
+So don't rely on the areas or the coordinates until the list is empty. In forty made-up villages of 203
+brick-shaped fields, with 3% of the lines off by 0.3 to 20 m, 45 of 792 blunders weren't on the first
+list, and one of those was spread. Those lists also had 332 good lines. Two rounds of measuring again
+emptied every list, and left no error over 0.36 m in any loop. Smaller blunders are spread more often.
 
 ## How sure it is
-**Checked on every call:** the adjusted map stretches no line by more than its allowance. If it did,
-the request would end with no answer.
+**Checked on every call.** If one of these checks failed, the request would end with no answer.
+- Wherever a map is made, for `AREAS`, `CORNERS` or `STONES`: it stretches no line by more than its
+  allowance. Both ends of a line have the same origin, which is at zero and has no higher a number.
+- Wherever the list is made: the loop that a line is blamed for is made of saved lines, comes back to
+  its start without visiting a stone twice, and misses by more than its tolerance.
+- A survey's lines are in order, so that none comes twice.
 
-**Proved,** given that check:
-- Every loop of lines on the map closes within the tolerance, however it's walked.
-- A field is open exactly until all of its sides are on the map, and never gets an area from sides
-  that miss by more than the tolerance.
-- On one map, two fields have identical coordinates for a shared stone. Each reply uses one map.
+**Proved,** for a survey that passes all of those checks:
+- Each line on the map is the latest reading of a saved line, with that reading's offset and an
+  allowance of 10 mm plus its share of the length. Each saved line is on the map or on the list, and
+  never on both. A stone with no line on the map has no coordinates.
+- Every loop on the map closes within the tolerance, however it's walked, and every bad loop of saved
+  readings has a line on the list.
+- Each listed line is on a bad loop, whose miss and tolerance are those that go with it on the list.
+  Unless an unconfirmed line is blamed for a loop, the whole loop is. A line is confirmed exactly if its
+  last two readings differ by no more than their two allowances.
+- A field is open exactly while one of its sides is unmeasured or on the list, and never gets an area
+  from sides that miss by more than the tolerance.
+- Otherwise it's crossed exactly if it encloses nothing, or two sides that don't follow each other
+  have a point in common. If it isn't, its area is that of its corners on the map, which are those
+  that `CORNERS` is given.
+- On one map, two fields have identical coordinates for a shared stone.
 
-It's also proved that recording a reading keeps it unless the survey is full, and changes no other
-line.
+**Proved of the saved data,** taking the store's word for its own operations:
+- A reading is kept unless the survey is full. The one that it replaces becomes the previous reading,
+  but a retry changes nothing. A book that's accepted leaves each line with its last row's reading.
+- Neither touches another line, or any field. Dropping a line takes away just that line. Naming or
+  dropping a field touches no line and no other field.
+- A request drops a line only if it's the supervisor's order to drop that line. A write succeeds only
+  after the store has returned from its change. No change keeps a line under the wrong stones.
 
-**Only tested:** parsing, turning readings into offsets and allowances, the least squares, the
-arithmetic of areas, the text of replies, sign-in, and that acknowledged writes survive a crash. So is
-the choice of lines to list, which is compared with trying every loop of small random surveys: a lone
-blunder is listed whenever it spoils a loop, a gross one lists just the lines that all the bad loops
-share, and every listed line is on a bad loop.
+**Only tested:**
+- Which of a bad loop's lines are blamed. That's compared with trying every loop of small surveys,
+  both tangled and brick-shaped. A lone blunder is listed whenever it spoils a loop, even if lines are
+  confirmed, and if none is, a gross one lists just the lines that all the bad loops share.
+- That the checks above never fail, that the search ends, and that measuring again empties the list.
+- The trigonometry that turns a reading into an offset, which the proofs take as given.
+- The least squares, whether a line is `open` or `closed`, and that a stone is joined to its origin.
+- Parsing and sign-in, and that a request saves the reading that was sent, under its sender's name.
+- That the text of each reply shows the list and the map that the proofs are about. The server is
+  compared with a plain model, and its replies with each other.
+- That acknowledged writes survive a crash, and that a book is saved whole or not at all.

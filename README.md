@@ -100,12 +100,16 @@ allowance. **That doesn't put every blunder on the list.** Where two are close t
   in longer ones that allow it. In the second case its standing is `closed`, and it's spread among
   those loops' lines. A field whose own loop it spoils stays open, but other fields' stones shift.
 - Two that cancel out can pass for one blunder in a good line. That line is listed, and the search
-  only widens once it's confirmed. A field whose own loop they both lie on gets a wrong area meanwhile.
+  only widens once it's confirmed. A field that has both as sides can get a wrong area meanwhile.
 
-So don't rely on the areas or the coordinates until the list is empty. In forty made-up villages of 203
-brick-shaped fields, with 3% of the lines off by 0.3 to 20 m, 45 of 792 blunders weren't on the first
-list, and one of those was spread. Those lists also had 332 good lines. Two rounds of measuring again
-emptied every list, and left no error over 0.36 m in any loop. Smaller blunders are spread more often.
+So don't rely on the areas or the coordinates until the list is empty. This is what became of 792
+blunders, on 3% of the lines of forty made-up villages of 203 brick-shaped fields. Once the lists were
+empty, no blunder over 0.37 m was left in any loop.
+
+| Blunders of | Not on the first list | Of those, spread | Good lines on it | Most rounds to empty it |
+|-|-|-|-|-|
+| 0.3 to 20 m | 45 | 1 | 332 | 2 |
+| 0.3 to 2 m | 72 | 37 | 618 | 3 |
 
 ## How sure it is
 **Checked on every call.** If one of these checks failed, the request would end with no answer.
@@ -122,8 +126,7 @@ emptied every list, and left no error over 0.36 m in any loop. Smaller blunders 
 - Every loop on the map closes within the tolerance, however it's walked, and every bad loop of saved
   readings has a line on the list.
 - Each listed line is on a bad loop, whose miss and tolerance are those that go with it on the list.
-  Unless an unconfirmed line is blamed for a loop, the whole loop is. A line is confirmed exactly if its
-  last two readings differ by no more than their two allowances.
+  It's confirmed exactly if its last two readings differ by no more than their two allowances.
 - A field is open exactly while one of its sides is unmeasured or on the list, and never gets an area
   from sides that miss by more than the tolerance.
 - Otherwise it's crossed exactly if it encloses nothing, or two sides that don't follow each other
@@ -140,9 +143,10 @@ emptied every list, and left no error over 0.36 m in any loop. Smaller blunders 
   after the store has returned from its change. No change keeps a line under the wrong stones.
 
 **Only tested:**
-- Which of a bad loop's lines are blamed. That's compared with trying every loop of small surveys,
-  both tangled and brick-shaped. A lone blunder is listed whenever it spoils a loop, even if lines are
-  confirmed, and if none is, a gross one lists just the lines that all the bad loops share.
+- Which of a bad loop's lines are listed, and that confirming them widens the search. The list is
+  compared with trying every loop of small surveys, both tangled and brick-shaped. A lone blunder is
+  listed whenever it spoils a loop, even if lines are confirmed. If none is, a gross one lists just
+  the lines that all the bad loops share.
 - That the checks above never fail, that the search ends, and that measuring again empties the list.
 - The trigonometry that turns a reading into an offset, which the proofs take as given.
 - The least squares, whether a line is `open` or `closed`, and that a stone is joined to its origin.

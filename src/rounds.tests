@@ -45,6 +45,10 @@ test "two equal blunders can pass for one in a good line, until that has been co
   var lines = with_error(with_error(truth, (1, 2), error), (9, 10), error)
   expect listed(lines) == [(9, 16)]
 
+  // Both are sides of the first field, which closes with 21,000 square metres and not 20,000.
+  plan = adjustment.adjust(screening.screen(lines).accepted())
+  expect Field { stones: [1, 2, 3, 10, 9, 8] }.status(plan) == :closed(2 * 21_000 * 1_000_000)
+
   lines = measured_again(lines, truth)
   expect listed(lines).has((9, 10))
 }
@@ -53,11 +57,11 @@ test "two equal blunders can pass for one in a good line, until that has been co
 const rows = 15
 const columns = 31
 
-// Puts 3% of the lines off by 0.3 to 20 m.
-fn with_blunders(take lines: List<Line>, edit rng: random.Rng) -> List<Line> {
+// Puts 3% of the lines off by 300 mm or more, and by less than `largest`.
+fn with_blunders(take lines: List<Line>, edit rng: random.Rng, largest: Int) -> List<Line> {
   for edit line in lines {
     if not rng.chance(0.03) { continue }
-    size = (300 + rng.below(19_700)) * if rng.chance(0.5) { 1 } else { -1 }
+    size = (300 + rng.below(largest - 300)) * if rng.chance(0.5) { 1 } else { -1 }
     if rng.chance(0.5) { line.walk.offset.north += size } else { line.walk.offset.east += size }
   }
 
@@ -72,7 +76,7 @@ fn is_spoiled(stones: [Stone], lines: [Line]) -> Bool {
 test "no spoiled field gets an area, and in the end every field has one" (seed: Int) {
   var rng = random.new(seed)
   truth = with_noise(bricks(rows, columns), edit rng, 30)
-  var lines = with_blunders(truth, edit rng)
+  var lines = with_blunders(truth, edit rng, 20_000)
   loop {
     plan = adjustment.adjust(screening.screen(lines).accepted())
     is_done = listed(lines).is_empty()
@@ -88,23 +92,32 @@ test "no spoiled field gets an area, and in the end every field has one" (seed: 
   }
 }
 
-// README.md quotes these numbers, so change it along with them.
-test "in forty large villages, few blunders miss the first list, and few good lines are on it" {
-  var blunders = 0, missed = 0, spread = 0, needless = 0, worst_left = 0, most_rounds = 0
+// What became of the blunders in some villages. One on a spur can't be found, so it isn't counted.
+data Tally {
+  blunders: Int = 0,
+  missed: Int = 0,       // blunders that weren't on the first list
+  spread: Int = 0,       // those of them that were in an accepted loop
+  needless: Int = 0,     // good lines that were on the first list
+  most_rounds: Int = 0,  // of measuring again, before a list was empty
+  worst_left: Int = 0,   // the largest blunder that was left then, in millimetres
+}
+
+fn forty_villages(largest_blunder: Int) -> Tally {
+  var tally = Tally {}
   for seed in 0..40 {
     var rng = random.new(seed)
     truth = with_noise(bricks(rows, columns), edit rng, 30)
-    in_loops = screening.screen(truth)  // A blunder on a spur can't be found, so it isn't counted.
-    var lines = with_blunders(truth, edit rng)
+    faultless = screening.screen(truth)
+    var lines = with_blunders(truth, edit rng, largest_blunder)
     first = screening.screen(lines)
     for index, line in lines {
       standing = first.standing(line.ends)
       if line == truth[index] {
-        if standing == :suspect { needless += 1 }
-      } else if in_loops.standing(line.ends) == :closed {
-        blunders += 1
-        if standing != :suspect { missed += 1 }
-        if standing == :closed { spread += 1 }
+        if standing == :suspect { tally.needless += 1 }
+      } else if faultless.standing(line.ends) == :closed {
+        tally.blunders += 1
+        if standing != :suspect { tally.missed += 1 }
+        if standing == :closed { tally.spread += 1 }
       }
     }
 
@@ -114,14 +127,27 @@ test "in forty large villages, few blunders miss the first list, and few good li
       rounds += 1
     }
 
-    most_rounds = max(most_rounds, rounds)
+    tally.most_rounds = max(tally.most_rounds, rounds)
     for index, line in lines {
       error = line.walk.offset.minus(truth[index].walk.offset).extent()
-      if error > worst_left and in_loops.standing(line.ends) == :closed { worst_left = error }
+      if error > tally.worst_left and faultless.standing(line.ends) == :closed {
+        tally.worst_left = error
+      }
     }
   }
 
-  expect blunders == 792 and missed <= 45 and spread <= 1 and needless <= 332
-  expect most_rounds <= 2
-  expect worst_left <= 360  // That's the tolerance of one field.
+  tally
+}
+
+// README.md quotes these numbers, so change it along with them.
+test "few gross blunders miss the first list, and hardly any are spread" {
+  tally = forty_villages(20_000)
+  expect tally.blunders == 792 and tally.missed <= 45 and tally.spread <= 1
+  expect tally.needless <= 332 and tally.most_rounds <= 2 and tally.worst_left <= 360
+}
+
+test "small blunders hide more often, but measuring again finds them too" {
+  tally = forty_villages(2_000)
+  expect tally.blunders == 792 and tally.missed <= 72 and tally.spread <= 37
+  expect tally.needless <= 618 and tally.most_rounds <= 3 and tally.worst_left <= 366
 }

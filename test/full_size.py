@@ -11,6 +11,7 @@ from concurrent.futures import ThreadPoolExecutor
 from contextlib import contextmanager
 
 MAX_LINES, MAX_FIELDS, MAX_CORNERS, MAX_BOOK_ROWS = 50_000, 20_000, 200, 1_000
+PATIENCE = 10  # seconds, for a reply that should take a small part of that
 CREWS = ["asha", "bala", "chitra", "dev"]
 PORT = int(os.environ["PORT"])
 rng = random.Random(1)
@@ -28,6 +29,14 @@ def server(folder):
     finally:
         process.kill()
         process.wait()
+
+
+@contextmanager
+def in_good_time(what):
+    began = time.monotonic()
+    yield
+    taken = time.monotonic() - began
+    assert taken < PATIENCE, f"{what} took {taken:.0f} s"
 
 
 class Client:
@@ -75,11 +84,11 @@ def name_fields(fields):
     in_parallel(["supervisor"] * 16, list(fields), send)
 
 
-def measure(truth, a, b, blunder=0.0, noise=0.005):
-    """A reading with up to `noise` metres of error on each axis, and `blunder` too long."""
+def measure(truth, a, b, blunder=0.0, noise=0.005, scale=1.0):
+    """A reading with up to `noise` metres of error on each axis, scaled, and `blunder` too long."""
     north, east = (truth[b][axis] - truth[a][axis] + rng.uniform(-noise, noise) for axis in (0, 1))
     bearing = round(math.degrees(math.atan2(east, north)), 6) % 360
-    return f"{a} {b} {math.hypot(north, east) + blunder:.3f} {bearing:.6f}"
+    return f"{a} {b} {math.hypot(north, east) * scale + blunder:.3f} {bearing:.6f}"
 
 
 def true_area(truth, stones):
@@ -197,6 +206,21 @@ def ladder():
         assert len(supervisor.rows("CORNERS f15999")) == MAX_CORNERS
 
 
+def two_tapes():
+    """A strip of fields runs northeast, and each bank has its own tape. Both are good enough."""
+    columns = (MAX_LINES + 2) // 3
+    _, lines = grid(2, columns)
+    truth = {
+        bank * columns + step + 1: (70 * (step + bank), 70 * (step - bank))
+        for bank in (0, 1)
+        for step in range(columns)
+    }
+    with server("two-tapes") as supervisor:
+        upload([measure(truth, a, b, scale=1.0005 if a > columns else 0.9995) for a, b in lines])
+        with in_good_time("the list"):
+            assert supervisor.rows("REMEASURE") == []
+
+
 def sloppy():
     """Every reading may be off by three times its allowance, so there are thousands of bad loops."""
     truth, lines = grid(158, 158)
@@ -228,7 +252,8 @@ def nonsense():
 
 
 if __name__ == "__main__":
-    quick, slow = [village, long_traverse, ladder, brick_village], [sloppy, nonsense, blundered]
+    quick = [village, long_traverse, ladder, brick_village, two_tapes]
+    slow = [sloppy, nonsense, blundered]
     for case in slow if "--slow" in sys.argv else quick:
         began = time.monotonic()
         print(case.__name__, flush=True)

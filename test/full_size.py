@@ -116,6 +116,12 @@ def bricks(rows, columns):
     return truth, [(a, b) for a, b in lines if b == a + 1 or a % 2 == 1], fields
 
 
+def renumbered(truth, lines):
+    """The same village, with its stones numbered at random."""
+    new = dict(zip(truth, rng.sample(list(truth), len(truth))))
+    return {new[stone]: place for stone, place in truth.items()}, [(new[a], new[b]) for a, b in lines]
+
+
 def village():
     """Four crews make 100 scattered blunders, and then measure again what they're told to."""
     size = 158
@@ -240,6 +246,25 @@ def blundered():
         supervisor.rows("STONES")
 
 
+def any_village():
+    """Whatever a village's shape, numbering and errors, the list comes in good time."""
+    shapes = [grid(rows, MAX_LINES // (2 * rows - 1)) for rows in (2, 3, 10, 158)]
+    shapes += [bricks(rows, 33_000 // rows | 1)[:2] for rows in (4, 181)]
+    for number, (truth, lines) in enumerate(shapes + [renumbered(*shape) for shape in shapes]):
+        middle = sum(north for north, _ in truth.values()) / len(truth)
+        kinds = {
+            "tapes": lambda a, b: {"scale": 1.0004 if truth[a][0] > middle else 0.9996},
+            "noise": lambda a, b: {"noise": 0.05},
+            "slips": lambda a, b: {"blunder": rng.uniform(1, 20) * (rng.random() < 0.03)},
+            "gross": lambda a, b: {"blunder": rng.uniform(100, 2_000) * (rng.random() < 0.1)},
+        }
+        for kind, error in kinds.items():
+            with server(f"{kind}-{number}") as supervisor:
+                upload([measure(truth, *line, **error(*line)) for line in lines])
+                with in_good_time(f"the list for shape {number} with {kind}"):
+                    supervisor.rows("REMEASURE")
+
+
 def nonsense():
     """Every reading is a blunder."""
     shapes = {"grid": grid(158, 158)[1], "ladder": grid(2, 16_667)[1]}
@@ -253,7 +278,7 @@ def nonsense():
 
 if __name__ == "__main__":
     quick = [village, long_traverse, ladder, brick_village, two_tapes]
-    slow = [sloppy, nonsense, blundered]
+    slow = [sloppy, nonsense, blundered, any_village]
     for case in slow if "--slow" in sys.argv else quick:
         began = time.monotonic()
         print(case.__name__, flush=True)

@@ -26,7 +26,7 @@ pub fn Fit.join(edit self, network: Network, link: Link) -> List<Link>? {
   for axis in Axis.all {
     for direction in [link, link.reversed()] {
       if @slack(direction, axis) >= 0 { continue }
-      if @pull_back(network, direction, axis) is some(bad_loop) { return bad_loop }
+      if @make_room(network, direction, axis) is some(bad_loop) { return bad_loop }
     }
   }
 
@@ -40,46 +40,114 @@ fn Fit.slack(self, link: Link, axis: Axis) -> Int {
   limit - @positions[link.to].along(axis)
 }
 
-// A link drags its far end back by `distance` millimetres.
-data Pull { link: Link, distance: Int }
+// Brings the ends of an overstretched link together, or else moves nothing and returns the worst of
+// the loops that keep them apart. Moving just one end could drag the whole village for every line,
+// so this is Dijkstra's search from both ends at once, with slack in place of distance.
+fn Fit.make_room(edit self, network: Network, stretched: Link, axis: Axis) -> List<Link>? {
+  excess = -@slack(stretched, axis)
+  var back = Drag(stretched, is_back: true), forth = Drag(stretched.reversed(), is_back: false)
 
-fn is_stronger(a: Pull, b: Pull) -> Bool { a.distance > b.distance }
+  // The link from `back` to `forth` with the least slack from end to end, if that's too little.
+  var meeting: Link? = none, least_slack = excess
+  while back.reach(excess) + forth.reach(excess) < least_slack {
+    is_back = back.next_cost(network) <= forth.next_cost(network)
+    found = if is_back {
+      @extend(network, axis, edit back, forth)
+    } else {
+      @extend(network, axis, edit forth, back)
+    }
 
-// Pulls the far end of an overstretched link back. Each stone that moves drags its neighbors along,
-// less the slack between them, in the order of Dijkstra's search. If the pull comes around to the
-// link's own start, no placing can work, so nothing moves and the way that it came is returned.
-fn Fit.pull_back(edit self, network: Network, stretched: Link, axis: Axis) -> List<Link>? {
-  var pulls = Map<Node, Pull>(), waiting = Heap<Pull>()
-  waiting.push(Pull { link: stretched, distance: -@slack(stretched, axis) }, is_stronger)
-  while waiting.pop(is_stronger) is some(pull) {
-    node = pull.link.to
-    if pulls.has(node) { continue }
-    pulls[node] = pull
-    if node == stretched.from { return loop_through(pulls, node) }
-
-    for link in network.exits[node] {
-      if not @has_joined[link.line] or pulls.has(link.to) { continue }
-      distance = pull.distance - @slack(link, axis)
-      if distance > 0 { waiting.push(Pull { link, distance }, is_stronger) }
+    if found is some(pull) and pull.slack < least_slack {
+      meeting = if is_back { pull.link } else { pull.link.reversed() }
+      least_slack = pull.slack
     }
   }
 
-  for node, pull in pulls {
-    match axis {
-      :north => @positions[node].north -= pull.distance
-      :east => @positions[node].east -= pull.distance
-    }
+  if meeting is some(link) {
+    way_home = forth.way_to(link.to).reversed().map(step => step.reversed())
+    return [stretched] + back.way_to(link.from) + [link] + way_home
   }
 
+  // Between them, the two ends can now move far enough without dragging an unknown stone.
+  share = min(back.reach(excess), excess)
+  @shift(back, axis, share)
+  @shift(forth, axis, excess - share)
   none
 }
 
-fn loop_through(pulls: Map<Node, Pull>, start: Node) -> List<Link> {
-  var links = List<Link>(), node = start
-  loop {
-    pull = pulls.get(node) else panic("a stone only pulls once it has been pulled")
+// Takes the drag to its next stone. Returns the tightest pull from there to a stone of `other`,
+// whose slack is that of the whole way between the two ends.
+fn Fit.extend(self, network: Network, axis: Axis, edit drag: Drag, other: Drag) -> Pull? {
+  pull = drag.waiting.pop(is_tighter) else panic("a drag with no stones left reaches far enough")
+  node = pull.link.to
+  if node != drag.end and drag.pulls.has(node) { return none }
+  drag.pulls[node] = pull
+  drag.cost += network.exits[node].size
+
+  var tightest: Pull? = none
+  for link in network.exits[node] {
+    if not @has_joined[link.line] or drag.pulls.has(link.to) { continue }
+    slack = pull.slack + @slack(if drag.is_back { link } else { link.reversed() }, axis)
+    drag.waiting.push(Pull { link, slack }, is_tighter)
+
+    rest = other.pulls.get(link.to) else continue
+    whole = Pull { link, slack: slack + rest.slack }
+    if tightest is some(best) and not is_tighter(whole, best) { continue }
+    tightest = whole
+  }
+
+  tightest
+}
+
+// Moves the drag's end by `distance`, and its other stones by what the slack doesn't take up.
+fn Fit.shift(edit self, drag: Drag, axis: Axis, distance: Int) {
+  for node, pull in drag.pulls {
+    change = max(distance - pull.slack, 0) * if drag.is_back { -1 } else { 1 }
+    match axis {
+      :north => @positions[node].north += change
+      :east => @positions[node].east += change
+    }
+  }
+}
+
+// A link starts to drag its far end once the end of the overstretched one has moved by `slack`.
+data Pull { link: Link, slack: Int }
+
+fn is_tighter(a: Pull, b: Pull) -> Bool { a.slack < b.slack }
+
+// The stones that one end of an overstretched link would take with it, as far as they're known.
+data Drag {
+  end: Node,
+  is_back: Bool,  // whether they move against the axis
+  pulls: Map<Node, Pull>,
+  waiting: Heap<Pull>,
+  cost: Int = 0,  // how many links have been looked at
+}
+
+// Starts at the link's far end.
+fn Drag.new(link: Link, is_back: Bool) -> Drag {
+  first = Pull { link, slack: 0 }
+  var drag = Drag { end: link.to, is_back, pulls: Map(), waiting: Heap() }
+  drag.pulls[link.to] = first
+  drag.waiting.push(first, is_tighter)
+  drag
+}
+
+// How far its end can move without dragging a stone that isn't known yet, or `enough` if all are.
+fn Drag.reach(self, enough: Int) -> Int { @waiting.peek()?.slack else enough }
+
+fn Drag.next_cost(self, network: Network) -> Int {
+  @cost + (@waiting.peek().map(pull => network.exits[pull.link.to].size) else 0)
+}
+
+// The links that lead from its end to one of its stones.
+fn Drag.way_to(self, stone: Node) -> List<Link> {
+  var links = List<Link>(), node = stone
+  while node != @end {
+    pull = @pulls.get(node) else panic("a stone only pulls once it has been pulled")
     links.push(pull.link)
     node = pull.link.from
-    if node == start { return links.reversed() }
   }
+
+  links.reversed()
 }

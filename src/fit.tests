@@ -1,5 +1,6 @@
 import random
 import ./line { Line, Walk }
+import ./loops
 import ./villages { grid, with_error }
 
 fn walk_along(links: [Link]) -> Walk {
@@ -45,4 +46,32 @@ test "a bad loop is found exactly when trying every loop finds one" (seed: Int) 
   var rng = random.new(seed)
   lines = villages.tangle(edit rng, 9, 100 + rng.below(150))
   expect all_join(lines) == villages.bad_loops(lines).is_empty()
+}
+
+test "as lines come and go, those that have joined always fit" (seed: Int) {
+  var rng = random.new(seed), lines = villages.tangle(edit rng, 20, 200)
+
+  // Errors of whole allowances leave many ways around with the very same slack.
+  if rng.chance(0.5) {
+    lines = grid(4, 4)
+    for edit line in lines { line.walk.offset.north += 60 * (rng.below(5) - 2) }
+  }
+
+  network = Network(lines)
+  var fit = Fit(network, network.stones.map(_ => villages.random_offset(edit rng, 1_000)))
+  for _ in 0..100 {
+    link = rng.choice(network.links) else return
+    fit.leave_out(link.line)
+    before = copy fit.has_joined
+    if fit.join(network, link) is some(bad_loop) {
+      expect loops.misclosure(bad_loop.map(step => network.leg(step))) is not none
+      expect bad_loop[0].line == link.line and bad_loop[1..].all(step => fit.has_joined[step.line])
+      expect fit.has_joined == before
+    }
+
+    for joined in network.links.filter(each => fit.has_joined[each.line]) {
+      placed = fit.positions[joined.to].minus(fit.positions[joined.from])
+      expect placed.minus(joined.walk.offset).extent() <= joined.walk.allowance
+    }
+  }
 }

@@ -271,6 +271,14 @@ test "a line that can't be saved isn't acknowledged or shown" {
   })
 }
 
+test "a reply doesn't wait for the requests that were sent after its own" {
+  with_server(() => {
+    set_disk_fault(:slow(2s))
+    requests = outer_lines.map(reading => "LINE {reading}\n").join("")
+    expect write_bytes("asha", requests, 5s).bytes() == "OK open remeasure=0\n"
+  })
+}
+
 test "what isn't a command closes the connection, and the lines after it aren't run" {
   with_server(() => {
     reply = write_bytes("asha", "EHLO\nLINE 1 2 100 90\n", 1s)

@@ -30,6 +30,11 @@ pub fn handle_connection(
   tokens: config.Tokens,
   ratio: Ratio,
 ) {
+  // No reply is still held back while the server works on another request.
+  claim before respond {
+    after listener.Connection.send returned _ { listener.Connection.flush returned _ }
+  }
+
   connection.mark_idle()
   hello = connection.read_line(max_request_size)
   caller = access.sign_in(connection.socket, protocol.parse_hello(hello), tokens) catch reason {

@@ -43,6 +43,7 @@ pub fn handle_connection(
 
   connection.send("OK {caller.name}\n")
   loop {
+    connection.flush()
     connection.mark_idle()
     request = connection.read_line(max_request_size)
     reply = respond(edit connection, caller, protocol.parse(request), ratio) catch e {

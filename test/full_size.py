@@ -44,9 +44,12 @@ class Client:
         self.stream = socket.create_connection(("127.0.0.1", PORT), timeout=120).makefile("rw")
         assert self.ask(f"HELLO the-test-token-of-{name}") == f"OK {name}"
 
-    def ask(self, request):
+    def send(self, request):
         self.stream.write(request + "\n")
         self.stream.flush()
+
+    def ask(self, request):
+        self.send(request)
         return self.stream.readline().strip()
 
     def rows(self, request):
@@ -72,9 +75,9 @@ def in_parallel(names, items, send):
         list(pool.map(work, range(len(names))))
 
 
-def upload(readings):
+def upload(readings, senders=CREWS):
     books = [readings[at : at + MAX_BOOK_ROWS] for at in range(0, len(readings), MAX_BOOK_ROWS)]
-    in_parallel(CREWS, books, Client.send_book)
+    in_parallel(senders, books, Client.send_book)
 
 
 def name_fields(fields):
@@ -227,6 +230,21 @@ def two_tapes():
             assert supervisor.rows("REMEASURE") == []
 
 
+def eager_crew():
+    """One crew sends all of its books at once, and then asks for the map on 200 connections."""
+    truth, lines = grid(158, 158)
+    with server("eager") as supervisor:
+        upload([measure(truth, *line) for line in lines], ["asha"] * 50)
+        bala, connections = Client("bala"), [Client("asha") for _ in range(200)]
+        for connection in connections:
+            connection.send("STONES")
+
+        time.sleep(2)
+        with in_good_time("serving the others"):
+            assert bala.ask(f"LINE {measure(truth, 1, 2)}") == "OK closed remeasure=0"
+            assert supervisor.rows("REMEASURE") == []
+
+
 def sloppy():
     """Every reading may be off by three times its allowance, so there are thousands of bad loops."""
     truth, lines = grid(158, 158)
@@ -277,7 +295,7 @@ def nonsense():
 
 
 if __name__ == "__main__":
-    quick = [village, long_traverse, ladder, brick_village, two_tapes]
+    quick = [village, long_traverse, ladder, brick_village, two_tapes, eager_crew]
     slow = [sloppy, nonsense, blundered, any_village]
     for case in slow if "--slow" in sys.argv else quick:
         began = time.monotonic()

@@ -8,10 +8,16 @@ import tasks
 import server/config
 import server/listener
 import server/saved_state
+import server/slots
 import ./access
 import ./line { Ratio }
 import ./state { database }
+import ./survey { Survey }
 import ./talk
+
+// Nothing copies the survey, or works on it, until its turn has come.
+claim before Survey.new inside slots.run_when_free { true }
+claim before talk.report inside slots.run_when_free { true }
 
 data Options is cli.Cli {
   listen: net.Address,   // where the crews and the supervisor connect

@@ -7,6 +7,7 @@ import server/config
 import server/listener
 import server/rules
 import server/saved_state
+import server/slots
 import ./access { Caller }
 import ./line { Ratio }
 import ./protocol { Order, Query, Request }
@@ -17,6 +18,7 @@ import ./state { database, State }
 import ./survey { Survey }
 
 const max_request_size = 4_096
+const longest_wait = 5m  // This leaves time for a whole survey's books, all sent at once.
 
 pub const options: listener.Options = listener.Options {
   idle_timeout: 1h,  // A crew may take a long while to walk to the next stone.
@@ -89,19 +91,21 @@ fn respond(
   match request {
     :line(reading) => {
       save(state => state.record(caller.name, reading))
-      report(Survey(database.state(), ratio), survey => replies.verdict(survey, reading.ends()))
+      in_turn(caller, state => {
+        report(Survey(state, ratio), survey => replies.verdict(survey, reading.ends()))
+      })
     }
     :book(row_count) => {
       readings = read_book(edit connection, row_count)
       save(state => state.record_all(caller.name, readings))
-      report(Survey(database.state(), ratio), replies.book_verdict)
+      in_turn(caller, state => report(Survey(state, ratio), replies.book_verdict))
     }
     :order(order) => {
       if not caller.is_supervisor() { fail Rejection.denied }
       save(state => carry_out(edit state, order))
       "OK"
     }
-    :query(query) => answer(database.state(), query, ratio)
+    :query(query) => in_turn(caller, state => answer(state, query, ratio))
   }
 }
 
@@ -146,6 +150,17 @@ fn answer(state: State, query: Query, ratio: Ratio) -> Text {
       report(now, survey => replies.corners(survey, field))
     }
   }
+}
+
+// A caller's replies are worked out one at a time, so that no number of connections gets it more of
+// the processor. Each is from the state as it is when its turn comes.
+fn in_turn(caller: Caller, work: fn(State) -> Text fails Rejection) -> Text {
+  slots.run_when_free(
+    "replies to {caller.name}",
+    () => 1,
+    longest_wait,
+    () => work(database.state()),
+  ) else fail Rejection.busy
 }
 
 // Works on another thread, so that other crews don't have to wait.

@@ -2,7 +2,6 @@
 import cores
 import error
 import net
-import tasks
 import server/config
 import server/listener
 import server/rules
@@ -24,7 +23,6 @@ pub const options: listener.Options = listener.Options {
   idle_timeout: 1h,  // A crew may take a long while to walk to the next stone.
   request_read_timeout: 60s,
   shutdown_timeout: 10s,
-  limits: tasks.Limits { cpu: :per_slice(60s) },  // A full survey of bad readings takes seconds.
 }
 
 pub fn handle_connection(

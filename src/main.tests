@@ -182,6 +182,7 @@ test "dropping a side opens its field, and dropping a field leaves its lines" {
     expect send("bala", "LINE 2 5 100 0") == "OK closed remeasure=0"
     expect send("supervisor", "DROP LINE 1 2") == "OK"
     expect send("supervisor", "AREAS") == "OK 2\neast closed 10000.00\nwest open"
+    expect send("bala", "DROP FIELD east") == "ERR denied"
     expect send("supervisor", "DROP FIELD east") == "OK"
     expect send("supervisor", "DROP FIELD east") == "ERR missing"
     expect send("supervisor", "AREAS") == "OK 1\nwest open"

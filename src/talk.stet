@@ -86,6 +86,10 @@ fn respond(
     caller.is_supervisor() and request is :order(:drop_line(ends)) and ends == dropped
   }
 
+  // Only the supervisor names or drops a field.
+  claim before State.put_field { caller.is_supervisor() }
+  claim before State.drop_field { caller.is_supervisor() }
+
   match request {
     :line(reading) => {
       save(state => state.record(caller.name, reading))

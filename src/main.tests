@@ -87,6 +87,27 @@ test "if the blamed line is confirmed, the search widens to its loop" {
   })
 }
 
+test "a lone crew that gets the very same figures can confirm them from the other end" {
+  with_server(() => {
+    expect send("asha", book(outer_lines + ["1 4 110 0", "3 6 110 0", "2 5 100 0"]))
+      == "OK remeasure=1"
+
+    scenarios.wait(30m)
+    expect send("asha", "LINE 2 5 100 0") == "OK suspect remeasure=1"
+    expect send("asha", "LINE 5 2 100 180") == "OK suspect remeasure=4"
+  })
+}
+
+test "a retry that comes after another crew's reading replaces it" {
+  with_server(() => {
+    for (crew, metres) in [("asha", 110), ("bala", 100), ("asha", 110)] {
+      expect send(crew, "LINE 1 2 {metres} 90") == "OK open remeasure=0"
+    }
+
+    expect send("bala", "LINES") == "OK 1\n1 2 110.000 90.000000 asha"
+  })
+}
+
 test "a small error is spread around its loop, and a blunder moves no stone" {
   with_server(() => {
     measure_outer_lines()

@@ -7,7 +7,7 @@ import ./geometry { Offset }
 import ./line { Line }
 import ./reading { Ends, Stone }
 import ./screening
-import ./villages { bad_loops, brick_fields, bricks, with_error, with_noise }
+import ./villages { bad_loops, brick_fields, bricks, grid, with_error, with_noise }
 
 fn listed(take lines: List<Line>) -> List<Ends> {
   screening.screen(lines).suspects().map(suspect => suspect.line.ends)
@@ -51,6 +51,35 @@ test "two equal blunders can pass for one in a good line, until that has been co
 
   lines = measured_again(lines, truth)
   expect listed(lines).has((9, 10))
+}
+
+test "where two pairs of lines could equally be wrong, only one pair is listed at first" {
+  truth = grid(7, 7)
+  error = Offset { east: 10_000 }
+  lines = with_error(with_error(truth, (34, 41), error), (40, 41), error)
+  expect listed(lines) == [(35, 42), (47, 48)]
+
+  // The field between the blunders closes with 10,500 square metres and not 10,000.
+  plan = adjustment.adjust(screening.screen(lines).accepted())
+  expect Field { stones: [33, 34, 41, 40] }.status(plan) == :closed(2 * 10_500 * 1_000_000)
+
+  expect listed(measured_again(lines, truth)).has((34, 41))
+}
+
+test "a blunder that's left in no loop misplaces a stone, until its neighbors are measured again" {
+  truth = grid(7, 7)
+  lines = with_error(with_error(truth, (46, 47), Offset { east: 10_000 }), (47, 48), Offset {
+    north: 3_000,
+  })
+
+  expect listed(lines) == [(40, 47), (46, 47)]
+
+  screened = screening.screen(lines)
+  expect screened.standing((47, 48)) == :open
+  expect adjustment.adjust(screened.accepted()).position(47)
+    == Offset { north: 597_000, east: 400_000 }
+
+  expect listed(measured_again(lines, truth)) == [(47, 48)]
 }
 
 // A village of 203 fields.

@@ -76,31 +76,40 @@ n rows.
   64 bytes, a book has up to 1,000 rows, and a request has up to 4,096 bytes.
 - src/rejection.stet explains the `ERR` words, but for `long` (the request is too long) and `down`
   (the disk failed). The connection is closed after those two, `token` and `unknown`.
+- A line is confirmed when two readings agree. A crew's very same figures count as a retry, so if it
+  gets those on measuring again, it should send the reading from the line's other end.
+- Each name's replies are worked out one at a time, however many connections it has. One that has
+  waited five minutes for its turn is `ERR busy`.
 - After `ERR down`, `ERR busy` or no reply, a write may or may not have been saved, so send it again.
   A `LINE` gets `ERR missing` if the supervisor dropped it before it was tested.
 
 ## How long it takes
-Each reply is worked out afresh, so its time depends on the survey's size and on its blunders, each of
-which can make the search go over the whole village. These were measured on four cores, with close to
-50,000 lines. `AREAS`, `CORNERS` and `STONES` take about 2 s more than a `LINE`.
+Each reply is worked out afresh, so its time depends on the survey's size and on its blunders. These
+were measured on four cores, with close to 50,000 lines.
 
 | Blunders, on random lines | One `LINE`, `BOOK` or `REMEASURE` |
 |-|-|
-| None | 0.03 s |
-| 100, of 1 to 20 m | 0.1 to 0.5 s, whether the fields are laid like bricks or in a grid |
-| 3% of the lines, of 1 to 20 m | 4 s |
-| 10% of the lines, of 100 to 2,000 m | 18 s, which is the slowest case that's known |
-| Most of the lines | 1 to 5 s |
+| Up to 100 | 0.05 s |
+| 3% of the lines, of 1 to 20 m | 0.2 to 0.7 s |
+| 10% of the lines, of 100 to 2,000 m | 0.5 to 2 s |
+| Most of the lines | 1 to 3 s |
+| Thousands, where hundreds of lines meet at a stone | Up to 30 s, which is the slowest case that's known |
+
+`AREAS`, `CORNERS` and `STONES` take about 2 s more, or up to 15 s where lines of a metre are mixed with
+lines of several kilometres. A reply also holds a few megabytes until it has been read, and nothing
+limits a crew's connections, so set `STET_MEMORY` on a small machine.
 
 ## Where rule 2 stops
 NOTES.md's rule 2 is that an error beyond the tolerance is never spread among good measurements. What
 holds is that every bad loop has a line on the list, and that the map moves no line by more than its
 allowance. **That doesn't put every blunder on the list.** Where two are close together:
 - One can hide behind the other. Once its neighbor is set aside, it may be left in no loop, or only
-  in longer ones that allow it. In the second case its standing is `closed`, and it's spread among
-  those loops' lines. A field whose own loop it spoils stays open, but other fields' stones shift.
-- Two that cancel out can pass for one blunder in a good line. That line is listed, and the search
-  only widens once it's confirmed. A field that has both as sides can get a wrong area meanwhile.
+  in longer ones that allow it. In the first case its standing is `open`, and the stones beyond it
+  are off by the whole blunder. In the second it's `closed`, and is spread among those loops' lines.
+  A field whose own loop it spoils stays open, but other fields' stones shift.
+- Two that cancel out can pass for blunders in one or more good lines. Those are listed, and the
+  search only widens once they're confirmed. A field that has both as sides can get a wrong area
+  meanwhile.
 
 So don't rely on the areas or the coordinates until the list is empty. This is what became of 792
 blunders, on 3% of the lines of forty made-up villages of 203 brick-shaped fields. Once the lists were
@@ -139,8 +148,14 @@ empty, no blunder over 0.37 m was left in any loop.
   but a retry changes nothing. A book that's accepted leaves each line with its last row's reading.
 - Neither touches another line, or any field. Dropping a line takes away just that line. Naming or
   dropping a field touches no line and no other field.
-- A request drops a line only if it's the supervisor's order to drop that line. A write succeeds only
-  after the store has returned from its change. No change keeps a line under the wrong stones.
+- A request drops a line only if it's the supervisor's order to drop that line, and only the
+  supervisor's requests name or drop a field.
+- A write succeeds only after the store has returned from its change. No change keeps a line under the
+  wrong stones.
+
+**Proved of each connection:**
+- A reply is sent before the next request is carried out.
+- The survey is only copied or worked on during a turn.
 
 **Only tested:**
 - Which of a bad loop's lines are listed, and that confirming them widens the search. The list is
@@ -153,4 +168,6 @@ empty, no blunder over 0.37 m was left in any loop.
 - Parsing and sign-in, and that a request saves the reading that was sent, under its sender's name.
 - That the text of each reply shows the list and the map that the proofs are about. The server is
   compared with a plain model, and its replies with each other.
-- That acknowledged writes survive a crash, and that a book is saved whole or not at all.
+- That acknowledged writes survive a crash, that a book is saved whole or not at all, and that one
+  which fits is accepted.
+- That replies come in good time, and that one crew's turns don't hold up another's.

@@ -177,6 +177,24 @@ test "a field whose stones are out of order has corners, but no area" {
   })
 }
 
+test "an area that hides two blunders is marked provisional" {
+  var readings = List<Text>()
+  for stone in 1..=28 {
+    metres = if stone == 1 or stone == 9 { 110 } else { 100 }
+    if stone % 7 != 0 { readings.push("{stone} {stone + 1} {metres} 90") }
+    if stone % 2 == 1 and stone <= 21 { readings.push("{stone} {stone + 7} 100 0") }
+  }
+
+  with_server(() => {
+    expect send("asha", "BOOK {readings.size}\n{readings.join("\n")}") == "OK remeasure=1"
+    expect send("supervisor", "FIELD a 1 2 3 10 9 8") == "OK"
+    expect send("supervisor", "REMEASURE").starts_with("OK 1\n9 16 ")
+
+    // The field really has 20,000 square metres.
+    expect send("supervisor", "AREAS") == "OK 1\na closed 21000.00 provisional"
+  })
+}
+
 test "only the supervisor names fields" {
   with_server(() => {
     expect send("asha", "FIELD mine 1 2 3") == "ERR denied"

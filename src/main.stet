@@ -11,6 +11,7 @@ import server/saved_state
 import server/slots
 import ./access
 import ./line { Ratio }
+import ./replies
 import ./state { database }
 import ./survey { Survey }
 import ./talk
@@ -18,6 +19,9 @@ import ./talk
 // Nothing copies the survey, or works on it, until its turn has come.
 claim before Survey.new inside slots.run_when_free { true }
 claim before talk.report inside slots.run_when_free { true }
+
+// Only the replies that mark their figures make a map.
+claim never uses Survey.plan except [replies.areas, replies.corners, replies.stones]
 
 data Options is cli.Cli {
   listen: net.Address,   // where the crews and the supervisor connect

@@ -462,6 +462,16 @@ fn rows_of(request: Str) -> List<Text> {
   rows[1..].map(row => "{row}")
 }
 
+// The rows of a listing of areas or coordinates, less their marks. Every row but an open field's
+// has to be marked while a line is on the list, and none may be otherwise.
+fn figures_of(request: Str, list: [Text]) -> List<Text> {
+  rows_of(request).map(row => {
+    figures: Text = row.trim_suffix(" provisional")
+    expect (row != figures) == (not list.is_empty() and not figures.ends_with(" open"))
+    figures
+  })
+}
+
 // The row of a listing that begins with these words.
 fn row_for(rows: [Text], words: Str) -> Text? {
   rows.first_where(row => row.starts_with("{words} "))
@@ -517,7 +527,7 @@ fn Model.check_field(self, plot: Plot, list: [Text], stones: [Text], areas: [Tex
     return
   }
 
-  corners = rows_of("CORNERS {plot.name}")
+  corners = figures_of("CORNERS {plot.name}", list)
   var twice = 0
   for at, stone in ring {
     expect corners[at].starts_with("{stone} ")
@@ -543,7 +553,8 @@ test "the replies agree with a plain model, and with each other" (actions: Actio
 
     for action in actions {
       model.act(action)
-      (list, stones, areas) = (rows_of("REMEASURE"), rows_of("STONES"), rows_of("AREAS"))
+      list = rows_of("REMEASURE")
+      (stones, areas) = (figures_of("STONES", list), figures_of("AREAS", list))
       model.check_lines(list, stones)
       expect areas.size == model.plots.size
       for plot in model.plots { model.check_field(plot, list, stones, areas) }

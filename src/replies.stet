@@ -3,6 +3,7 @@ import ./field { Field }
 import ./geometry { Offset }
 import ./reading { Ends, Metres }
 import ./rejection { Rejection }
+import ./screening { Suspect }
 import ./survey { Survey }
 
 fn listing(rows: [Text]) -> Text {
@@ -53,12 +54,29 @@ pub fn remeasure(survey: Survey) -> Text {
   }))
 }
 
+// A row of figures is marked exactly while a line is waiting to be measured again.
+spec fn is_rightly_marked(row: Str, list: [Suspect]) -> Bool {
+  row.ends_with(" provisional") == (list.size > 0)
+}
+
 pub fn stones(survey: Survey) -> Text {
+  claim before listing(rows) {
+    if survey.suspects() returns list {
+      every row in rows { is_rightly_marked(row, list) }
+    }
+  }
+
   listing(survey.plan().spots
     .map((stone, spot) => { "{stone} {coordinates(spot.position)} origin={spot.origin}" }))
 }
 
 pub fn areas(survey: Survey, fields: [(Text, Field)]) -> Text {
+  claim before listing(rows) {
+    if survey.suspects() returns list {
+      every row in rows { row.ends_with(" open") or is_rightly_marked(row, list) }
+    }
+  }
+
   plan = survey.plan()
   listing(fields.map(((name, field)) => match field.status(plan) {
     :open => "{name} open"
@@ -75,6 +93,12 @@ pub fn sides(survey: Survey, field: Field) -> Text {
 }
 
 pub fn corners(survey: Survey, field: Field) -> Text {
+  claim before listing(rows) {
+    if survey.suspects() returns list {
+      every row in rows { is_rightly_marked(row, list) }
+    }
+  }
+
   positions = field.corners(survey.plan()) else fail Rejection.open
   listing(List.filled_by(positions.size, at => "{field.stones[at]} {coordinates(positions[at])}"))
 }

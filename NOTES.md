@@ -1,12 +1,6 @@
 # Notes
 
 ## Open questions about the spec
-- **May the supervisor see areas while the list isn't empty?** Here they may, for fields with no side
-  on it. But a blunder can hide behind a listed one, and is then spread until that has been measured
-  again, which rule 2 read strictly forbids. The readings alone can't always show it. Holding back
-  every area until the list is empty would keep it from the supervisor, but would let one bad line
-  hold up the village. A middle way is to mark areas as provisional until then. README.md has the
-  cases, under "Where rule 2 stops".
 - **Should a reading carry a time or a serial number?** Here it doesn't, so a retry can't be told from
   a new measurement. A crew that gets its very same figures again confirms nothing, and a late retry
   replaces another crew's newer reading. A number would settle both, but crews would have to send it.
@@ -22,7 +16,10 @@
 
 ## What must always hold
 1. Neighboring fields use identical coordinates for a stone that they share.
-2. An error beyond the tolerance is never spread among good measurements.
+2. Every loop that misses by more than its tolerance has a line on the list to measure again, and the
+   map stretches no line by more than its allowance. A blunder can still hide behind a listed line, so
+   while any line is on the list, every area and coordinate is marked `provisional`, and otherwise none
+   is. A reply's marks and figures come from the same moment.
 3. A field gets no area until its boundary has closed.
 4. A line that's left out of the map is on the list to measure again, and no crew is sent back to a
    line that isn't on a bad loop.

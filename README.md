@@ -68,6 +68,8 @@ n rows.
 | `FIELD name stone stone stone …` | `OK`. It names or replaces a field, by its corners in order. Only the supervisor may. |
 | `DROP LINE stone stone`, `DROP FIELD name` | `OK`. Only the supervisor may. |
 
+- While any line of the survey is on the list, each `closed` or `crossed` row of `AREAS`, and each row
+  of `CORNERS` and `STONES`, ends with the word `provisional`. While the list is empty, none does.
 - A line's standing is `suspect` if it's on the list, `closed` if it's in a loop of lines that aren't,
   and otherwise `open`. If every line that's blamed for a loop is confirmed, the whole loop is listed.
 - Stones go from 1 to 999999999. A distance is up to 10,000 m, to three places. A bearing is clockwise
@@ -99,10 +101,9 @@ were measured on four cores, with close to 50,000 lines.
 lines of several kilometres. A reply also holds a few megabytes until it has been read, and nothing
 limits a crew's connections, so set `STET_MEMORY` on a small machine.
 
-## Where rule 2 stops
-NOTES.md's rule 2 is that an error beyond the tolerance is never spread among good measurements. What
-holds is that every bad loop has a line on the list, and that the map moves no line by more than its
-allowance. **That doesn't put every blunder on the list.** Where two are close together:
+## Why figures are provisional
+Every bad loop has a line on the list, and the map moves no line by more than its allowance. **That
+doesn't put every blunder on the list.** Where two are close together:
 - One can hide behind the other. Once its neighbor is set aside, it may be left in no loop, or only
   in longer ones that allow it. In the first case its standing is `open`, and the stones beyond it
   are off by the whole blunder. In the second it's `closed`, and is spread among those loops' lines.
@@ -111,9 +112,12 @@ allowance. **That doesn't put every blunder on the list.** Where two are close t
   search only widens once they're confirmed. A field that has both as sides can get a wrong area
   meanwhile.
 
-So don't rely on the areas or the coordinates until the list is empty. This is what became of 792
-blunders, on 3% of the lines of forty made-up villages of 203 brick-shaped fields. Once the lists were
-empty, no blunder over 0.37 m was left in any loop.
+So don't rely on a figure that's marked `provisional`. **An unmarked figure can still change,** since a
+later line can shift it or show up a blunder. It only says that every loop measured so far closes within
+its tolerance, and no loop shows errors that cancel.
+
+This is what became of 792 blunders, on 3% of the lines of forty made-up villages of 203 brick-shaped
+fields. Once the lists were empty, no blunder over 0.37 m was left in any loop.
 
 | Blunders of | Not on the first list | Of those, spread | Good lines on it | Most rounds to empty it |
 |-|-|-|-|-|
@@ -142,6 +146,8 @@ empty, no blunder over 0.37 m was left in any loop.
   have a point in common. If it isn't, its area is that of its corners on the map, which are those
   that `CORNERS` is given.
 - On one map, two fields have identical coordinates for a shared stone.
+- Each row that's made for `AREAS`, `CORNERS` or `STONES`, but for an `open` one, ends with
+  `provisional` exactly if that survey's list has a line on it. No other reply makes a map.
 
 **Proved of the saved data,** taking the store's word for its own operations:
 - A reading is kept unless the survey is full. The one that it replaces becomes the previous reading,

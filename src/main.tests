@@ -123,7 +123,7 @@ test "a small error is spread around its loop, and a blunder moves no stone" {
       """
     expect send("supervisor", "STONES") == expected
     expect send("bala", "LINE 2 5 110 0") == "OK suspect remeasure=1"
-    expect send("supervisor", "STONES") == expected
+    expect rows_of("STONES") == expected.lines()[1..].map(row => "{row} provisional")
   })
 }
 
@@ -174,6 +174,10 @@ test "a field whose stones are out of order has corners, but no area" {
     expect send("supervisor", "FIELD twisted 1 2 4 5") == "OK"
     expect send("asha", "AREAS") == "OK 1\ntwisted crossed"
     expect send("asha", "CORNERS twisted").starts_with("OK 4\n")
+
+    // Even a bad loop that isn't joined to the field puts that in doubt.
+    expect send("bala", book(["7 8 10 0", "8 9 10 0", "9 7 10 0"])) == "OK remeasure=3"
+    expect send("asha", "AREAS") == "OK 1\ntwisted crossed provisional"
   })
 }
 

@@ -1,6 +1,7 @@
 // The text of the replies.
 import ./field { Field }
 import ./geometry { Offset }
+import ./plan { Plan }
 import ./reading { Ends, Metres }
 import ./rejection { Rejection }
 import ./screening { Suspect }
@@ -59,6 +60,10 @@ spec fn is_rightly_marked(row: Str, list: [Suspect]) -> Bool {
   row.ends_with(" provisional") == (list.size > 0)
 }
 
+fn mark_for(survey: Survey, plan: Plan) -> Text {
+  if survey.is_provisional(plan) { " provisional" } else { "" }
+}
+
 pub fn stones(survey: Survey) -> Text {
   claim before listing(rows) {
     if survey.suspects() returns list {
@@ -66,8 +71,11 @@ pub fn stones(survey: Survey) -> Text {
     }
   }
 
-  listing(survey.plan().spots
-    .map((stone, spot) => { "{stone} {coordinates(spot.position)} origin={spot.origin}" }))
+  plan = survey.plan()
+  mark = mark_for(survey, plan)
+  listing(plan.spots.map((stone, spot) => {
+    "{stone} {coordinates(spot.position)} origin={spot.origin}{mark}"
+  }))
 }
 
 pub fn areas(survey: Survey, fields: [(Text, Field)]) -> Text {
@@ -78,10 +86,11 @@ pub fn areas(survey: Survey, fields: [(Text, Field)]) -> Text {
   }
 
   plan = survey.plan()
+  mark = mark_for(survey, plan)
   listing(fields.map(((name, field)) => match field.status(plan) {
     :open => "{name} open"
-    :crossed => "{name} crossed"
-    :closed(double_area) => "{name} closed {square_metres(double_area)}"
+    :crossed => "{name} crossed{mark}"
+    :closed(double_area) => "{name} closed {square_metres(double_area)}{mark}"
   }))
 }
 
@@ -99,6 +108,10 @@ pub fn corners(survey: Survey, field: Field) -> Text {
     }
   }
 
-  positions = field.corners(survey.plan()) else fail Rejection.open
-  listing(List.filled_by(positions.size, at => "{field.stones[at]} {coordinates(positions[at])}"))
+  plan = survey.plan()
+  positions = field.corners(plan) else fail Rejection.open
+  mark = mark_for(survey, plan)
+  listing(
+    List.filled_by(positions.size, at => "{field.stones[at]} {coordinates(positions[at])}{mark}")
+  )
 }

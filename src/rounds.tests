@@ -1,5 +1,5 @@
 // Whole surveys of brick-shaped fields, in which crews measure again whatever is listed. These show
-// where rule 2 stops: a blunder can hide behind another, though not for good.
+// why figures are provisional: a blunder can hide behind another, though not for good.
 import random
 import ./adjustment
 import ./field { Field }

@@ -79,6 +79,16 @@ pub fn Survey.plan(self) -> Plan {
   adjustment.adjust(@screen().accepted())
 }
 
+// Whether any line is waiting to be measured again. The survey's plan leaves out just those lines,
+// so the list doesn't have to be made a second time.
+pub fn Survey.is_provisional(self, map: Plan) -> Bool {
+  claim if @plan() returns own and identical(map, own) and @suspects() returns suspects {
+    result == (suspects.size > 0)
+  }
+
+  @lines.any(measured => not map.has_line(measured.latest.ends()))
+}
+
 pub fn Survey.crew_of(self, ends: Ends) -> Str {
   @lines[@lines.partition_point(measured => measured.latest.ends() < ends)].crew
 }

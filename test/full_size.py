@@ -149,7 +149,10 @@ def village():
         listed = [(int(row[0]), int(row[1])) for row in supervisor.rows("REMEASURE")]
         assert listed == sorted(blunders)
         held = {name for name, stones in fields.items() if stones[0] in spots or stones[3] in spots}
-        assert {row[0] for row in supervisor.rows("AREAS") if row[1] == "open"} == held
+        areas = supervisor.rows("AREAS")
+        assert {row[0] for row in areas if row[1] == "open"} == held
+        assert {row[0] for row in areas if row[-1] != "provisional"} == held
+        assert {row[-1] for row in supervisor.rows("STONES")} == {"provisional"}
 
         crew, began = Client("asha"), time.monotonic()
         for done, line in enumerate(listed, 1):

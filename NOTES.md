@@ -1,18 +1,7 @@
 # Notes
 
 ## Open questions about the spec
-- **Should a reading carry a time or a serial number?** Here it doesn't, so a retry can't be told from
-  a new measurement. A crew that gets its very same figures again confirms nothing, and a late retry
-  replaces another crew's newer reading. A number would settle both, but crews would have to send it.
-- **What is the tolerance?** The spec gives none. Here a loop may miss by 10 mm for each of its
-  lines plus 1 part in 2,000 of its length, and the ratio is a setting. The northing and the easting
-  are each held to that separately, so a diagonal miss can pass at up to 1.41 times as much.
-- **Who says what a field is?** Here the supervisor names each field's corner stones, since a loop of
-  lines may as well be a pond, a road or half of a field.
-- **What if no one line is shared by the bad loops, or several are?** If several are, it lists
-  them all, and uses none of them. If none is, it lists enough lines to break every bad loop. Other
-  lines may explain the readings as well or better, and those stay in use until a later round.
-- **Is there a map grid to tie into?** None is mentioned, so coordinates are local to the village.
+None.
 
 ## What must always hold
 1. Neighboring fields use identical coordinates for a stone that they share.
@@ -24,8 +13,19 @@
 4. A line that's left out of the map is on the list to measure again, and no crew is sent back to a
    line that isn't on a bad loop.
 5. A measurement that the server has acknowledged is kept until it's replaced or dropped.
+6. A numbered request is saved at most once, however often, however late and on however many
+   connections it's sent.
+7. If the server says `last=M`, that name's requests 1 to M were each saved whole.
 
 ## Other rules
+- A loop's northing and easting are each held to the tolerance separately, so a diagonal miss can pass
+  at up to 1.41 times as much.
+- A loop of lines is only a field once the supervisor has named it, since it may as well be a pond, a
+  road or half of a field.
+- If several lines are shared by the bad loops, all of them are listed, and none is used. If none is
+  shared, enough lines are listed to break every bad loop. Other lines may explain the readings as well
+  or better, and those stay in use until a later round.
+- Coordinates are local to the village, and aren't tied to a map grid.
 - The list depends only on the readings that are kept and the ratio, and not on the order in which
   different lines arrived. Restarting with another ratio judges every line afresh.
 - Where blunders are close together, some may be listed only after their neighbors have been
@@ -33,10 +33,16 @@
 - A blunder's neighbors can be listed with it. The search for loops that would clear them goes about
   2,000 stones out from the bad loop.
 - A line is confirmed if its last two readings differ by no more than their two allowances. The same
-  crew sending a line's latest reading again is taken for a retry, and confirms nothing.
+  crew sending a line's latest reading again with no serial is taken for a retry, and confirms nothing.
+  With the right serial, every reading is a new measurement.
+- Each name's serials start at 1 and go up by one. A serial is used up exactly when its request is
+  saved, even if that's a book of no rows. Nothing else changes the count.
+- A serial that's malformed or out of range is just an extra word. As after any `BOOK` that gets a
+  plain `ERR args`, the rows aren't read as a book's, so the first one gets `ERR unknown`.
 - Only a line's last two readings are kept. Dropping the line forgets both.
 - An area is never final. A later line can shift it slightly, or open its field again.
-- A book may have a line twice, and its rows then count as readings in that order.
+- A book may have a line twice, and its rows then count as readings in that order. So in a numbered
+  book, a row that's repeated confirms its line.
 - A stone whose lines are all on the list has no coordinates.
 - Fields aren't compared with each other, so one may lie inside another or overlap it.
 - There's no limit on how long a reply takes to work out, even if its client has gone.

@@ -11,6 +11,9 @@ pub type Bearing = Degrees where 0 <= it < 360
 
 pub data Reading { from: Stone, to: Stone, distance: Distance, bearing: Bearing } where from != to
 
+// A crew may number its requests, so that a retry can be told from a new measurement.
+pub type Serial = Int where 1 <= it <= 999_999_999
+
 // A line is the same line from either end, so it's known by its stones with the lower one first.
 pub type Ends = (Stone, Stone)
 

@@ -16,3 +16,6 @@ pub type Rejection =
 
 // A row of a book, counting from 1, that couldn't be read.
 pub data BadRow { row: Int, reason: Rejection }
+
+// The request's serial wasn't one more than `last`, which is its sender's last saved one, or 0.
+pub data WrongSerial { last: Int }

@@ -2,8 +2,8 @@
 import server/saved_state
 import server/store
 import ./field { Field }
-import ./reading { Ends, Reading }
-import ./rejection { Rejection }
+import ./reading { Ends, Reading, Serial }
+import ./rejection { Rejection, WrongSerial }
 
 const max_lines = 50_000
 const max_fields = 20_000
@@ -14,6 +14,7 @@ pub data Measured { crew: Text, latest: Reading, previous: Reading? = none }
 pub type State {
   lines: store.Table<Ends, Measured> = store.Table(max_rows: max_lines),
   fields: store.Table<Text, Field> = store.Table(max_rows: max_fields),
+  serials: store.Table<Text, Serial> = store.Table(),  // the last that was saved for each name
 }
 
 pub State is store.Tables
@@ -28,22 +29,61 @@ pub State is saved_state.Stored {
     )
     kept_keys_match = tx.keeps_rule("a line is kept under its own stones", keys_match)
     proved require kept_keys_match
+
+    counts_go_up = after.serials.all_changes(
+      before.serials,
+      (_, was, now) => now is some(serial) and serial == (was else 0) + 1,
+    )
+    kept_counts_go_up = tx.keeps_rule("a name's serial only ever goes up by one", counts_go_up)
+    proved require kept_counts_go_up
   }
 }
 
+fn State.last_serial(self, crew: Str) -> Int { @serials.get(crew) else 0 }
+
+// Takes in one request's readings, and uses up its serial. If it fails, the caller has to discard
+// the change.
+pub fn State.receive(edit self, crew: Str, readings: [Reading], serial: Serial?) {
+  spec last = (old self).last_serial(crew)
+
+  // Any serial but the next is refused, before the survey can be found full, and changes nothing.
+  claim (fails WrongSerial) == (serial is some(given) and given != last + 1)
+  claim if fails WrongSerial(wrong) { wrong.last == last and identical(self, old self) }
+
+  // A serial is used up exactly when all of its readings are taken, and no other count changes.
+  claim if succeeds and serial is some(given) {
+    @last_serial(crew) == given
+  } else {
+    identical(@serials, old @serials)
+  }
+
+  claim every other: Text {
+    other == crew or @serials.get(other) == (old @serials).get(other)
+  }
+
+  claim if succeeds { @has_book(crew, readings) }
+
+  if serial is some(given) and given != @last_serial(crew) + 1 {
+    fail WrongSerial { last: @last_serial(crew) }
+  }
+
+  @record_all(crew, readings, is_numbered: serial is not none)
+  if serial is some(given) { @serials.put(crew, given) }
+}
+
 // A reading replaces any earlier one of the same line.
-pub fn State.record(edit self, crew: Str, reading: Reading) {
+pub fn State.record(edit self, crew: Str, reading: Reading, is_numbered: Bool = false) {
   // The reading is kept unless the survey is full.
   claim succeeds == ((old @lines).has(reading.ends()) or (old @lines).size() < max_lines)
   claim if succeeds {
     @lines.get(reading.ends()) is some(kept) and kept.latest == reading and kept.crew == crew
   }
 
-  // The one that it replaces becomes the previous reading, but a retry changes nothing.
+  // The one that it replaces becomes the previous reading, but an unnumbered retry changes nothing.
   claim if @lines.get(reading.ends()) is some(kept) {
     match (old @lines).get(reading.ends()) {
       none => kept.previous is none
-      some(was) if was.crew == crew and was.latest == reading => kept == was
+      some(was) if not is_numbered and was.crew == crew and was.latest == reading => kept == was
       some(was) => kept.previous == was.latest
     }
   }
@@ -53,7 +93,7 @@ pub fn State.record(edit self, crew: Str, reading: Reading) {
     other == reading.ends() or @lines.get(other) == (old @lines).get(other)
   }
 
-  claim identical(@fields, old @fields)
+  claim identical(@fields, old @fields) and identical(@serials, old @serials)
   claim if fails { identical(self, old self) }
 
   ends = reading.ends()
@@ -61,35 +101,39 @@ pub fn State.record(edit self, crew: Str, reading: Reading) {
   if earlier is none and @lines.size() >= max_lines { fail Rejection.full }
 
   // A crew that lost its reply sends the same again, and that mustn't count as a confirmation.
-  if earlier is some(same) and same.crew == crew and same.latest == reading { return }
+  // Without a serial, only its figures can show that it's a retry.
+  if not is_numbered and earlier is some(same) and same.crew == crew and same.latest == reading {
+    return
+  }
+
   @lines.put(ends, Measured { crew, latest: reading, previous: earlier?.latest })
 }
 
-// Records a book's readings in order. If it fails, the caller has to discard the change.
-pub fn State.record_all(edit self, crew: Str, readings: [Reading]) {
-  // Each line is left with the book's last reading of it.
-  claim if succeeds {
-    every at, reading in readings {
-      readings[at + 1..].any(later => later.ends() == reading.ends())
-        or (@lines.get(reading.ends()) is some(kept)
-          and kept.latest == reading
-          and kept.crew == crew)
-    }
+// Whether each of a book's lines has the book's last reading of it.
+spec fn State.has_book(self, crew: Str, readings: [Reading]) -> Bool {
+  every at, reading in readings {
+    readings[at + 1..].any(later => later.ends() == reading.ends())
+      or (@lines.get(reading.ends()) is some(kept) and kept.latest == reading and kept.crew == crew)
   }
+}
+
+// Records a book's readings in order. If it fails, the caller has to discard the change.
+pub fn State.record_all(edit self, crew: Str, readings: [Reading], is_numbered: Bool = false) {
+  claim if succeeds { @has_book(crew, readings) }
 
   // Nothing else is touched.
   claim every other: Ends {
     readings.any(reading => reading.ends() == other) or @lines.get(other) == (old @lines).get(other)
   }
 
-  claim identical(@fields, old @fields)
+  claim identical(@fields, old @fields) and identical(@serials, old @serials)
 
   // The store's rule holds even of a book that stops partway.
   claim every ends: Ends {
     @lines.get(ends) == (old @lines).get(ends) or @lines.get(ends)?.latest.ends() == ends
   }
 
-  for reading in readings { @record(crew, reading) }
+  for reading in readings { @record(crew, reading, is_numbered) }
 }
 
 pub fn State.drop_line(edit self, ends: Ends) {

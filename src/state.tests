@@ -3,9 +3,9 @@ import ./survey { Survey }
 
 const north = Reading { from: 2, to: 1, distance: 100, bearing: 0 }
 
-fn keeps_rules(after: State) -> Bool {
+fn keeps_rules(after: State, before: State = State {}) -> Bool {
   var tx = fake_tx("", Moment.epoch())
-  run_rules(State {}, after, edit tx)
+  run_rules(before, after, edit tx)
   tx.broken_rule is none
 }
 
@@ -14,6 +14,43 @@ test "the store refuses a line that's kept under other stones than its own" {
   var state = State {}
   state.lines.put(ends, Measured { crew: "asha", latest: north })
   expect keeps_rules(state) == (ends == (1, 2))
+}
+
+test "the store refuses a count that skips, goes back or is forgotten" {
+  var before = State {}
+  before.serials.put("asha", 2)
+  (crew, serial) = (each("asha", "bala"), each(1, 3, 4))
+  var after = copy before
+  after.serials.put(crew, serial)
+  expect keeps_rules(after, before) == (serial == if crew == "asha" { 3 } else { 1 })
+  expect not keeps_rules(State {}, before)
+}
+
+test "the very same figures are a new measurement only if they're numbered" {
+  var state = State {}
+  state.receive("asha", [north], 1)
+  state.receive("asha", [north], none)
+  expect state.receive("asha", [north], each(1, 3)) fails WrongSerial { last: 1 }
+  expect state.all_lines() == [Measured { crew: "asha", latest: north }]
+
+  state.receive("asha", [north], 2)
+  expect state.all_lines() == [Measured { crew: "asha", latest: north, previous: north }]
+}
+
+test "a numbered book may repeat a row, or have none" {
+  var state = State {}
+  state.receive("asha", [], 1)
+  state.receive("asha", [north, north], 2)
+  expect state.all_lines() == [Measured { crew: "asha", latest: north, previous: north }]
+}
+
+test "the count doesn't start again after the highest serial" {
+  var state = State {}
+  state.serials.put("asha", 999_999_998)
+  state.receive("asha", [north], 999_999_999)
+  expect state.receive("asha", [north], each(1, 999_999_999)) fails WrongSerial {
+    last: 999_999_999,
+  }
 }
 
 test "a line that was dropped has no previous reading to confirm it" {

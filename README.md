@@ -57,8 +57,8 @@ n rows.
 | Request | Reply |
 |-|-|
 | `HELLO token` | `OK name`. This has to come first. |
-| `LINE from to metres bearing` | `OK standing remeasure=N`, where N is the length of the list. It replaces any earlier reading between those stones. |
-| `BOOK n`, and n rows of `from to metres bearing` | `OK remeasure=N`, or `ERR word row=K` and none is saved. |
+| `LINE from to metres bearing [serial=N]` | `OK standing remeasure=N`, where N is the length of the list. It replaces any earlier reading between those stones. |
+| `BOOK n [serial=N]`, and n rows of `from to metres bearing` | `OK remeasure=N`, or `ERR word row=K` and none is saved. |
 | `REMEASURE` | Rows of `stone stone crew among=N miss=M tolerance=T`. The line is one of N that could be why a loop missed by M metres. The row ends with `confirmed` if its last two readings agree. |
 | `AREAS` | Rows of `field closed square-metres`, `field open`, or `field crossed` if its boundary crosses itself. |
 | `SIDES field` | Rows of `stone stone standing`, or `stone stone unmeasured`. |
@@ -78,12 +78,28 @@ n rows.
   64 bytes, a book has up to 1,000 rows, and a request has up to 4,096 bytes.
 - src/rejection.stet explains the `ERR` words, but for `long` (the request is too long) and `down`
   (the disk failed). The connection is closed after those two, `token` and `unknown`.
-- A line is confirmed when two readings agree. A crew's very same figures count as a retry, so if it
-  gets those on measuring again, it should send the reading from the line's other end.
 - Each name's replies are worked out one at a time, however many connections it has. One that has
   waited five minutes for its turn is `ERR busy`.
-- After `ERR down`, `ERR busy` or no reply, a write may or may not have been saved, so send it again.
-  A `LINE` gets `ERR missing` if the supervisor dropped it before it was tested.
+- After `ERR down`, `ERR busy` or no reply, a write may or may not have been saved, so send it again,
+  with the same serial. A `LINE` gets `ERR missing` if it was saved, but the supervisor dropped it before
+  it was tested.
+
+## Serials
+A crew should number each `LINE` and `BOOK`, so that it's safe to send again. Each name counts for
+itself, across all of its connections, from 1 up to 999999999. A book has one serial, and its rows have
+none.
+- The right serial is one more than the name's last that was saved. Every reading in that request is
+  a new measurement, so even the very same figures confirm their line.
+- Any other saves nothing, and gets `ERR serial last=M`, which says that the name's requests 1 to M were
+  each saved whole. The connection stays open. Only the number is compared, so two devices that share a
+  name have to share its count.
+- A serial is used up exactly when its request is saved, whatever the reply. Restarts and `DROP` don't
+  change the count.
+- A malformed reading is reported before a wrong serial, and a wrong serial before `ERR full`.
+
+A request with no serial leaves the count alone, and has two risks. If it's sent again late, it can undo
+a newer correction, bring back a line that was dropped, or falsely confirm one. And a crew's very same
+figures count as a retry and confirm nothing, unless it sends them from the line's other end.
 
 ## How long it takes
 Each reply is worked out afresh, so its time depends on the survey's size and on its blunders. These

@@ -98,7 +98,7 @@ test "a lone crew that gets the very same figures can confirm them from the othe
   })
 }
 
-test "a retry that comes after another crew's reading replaces it" {
+test "an unnumbered retry that comes after another crew's reading replaces it" {
   with_server(() => {
     for (crew, metres) in [("asha", 110), ("bala", 100), ("asha", 110)] {
       expect send(crew, "LINE 1 2 {metres} 90") == "OK open remeasure=0"
@@ -360,6 +360,87 @@ test "the server doesn't start with a name that would break up a reply" {
   })
 }
 
+// ## Serials
+
+fn numbered_book(serial: Int, rows: [Str]) -> Text {
+  "BOOK {rows.size} serial={serial}\n{rows.join("\n")}"
+}
+
+// Cuts the power, starts the server again and signs everyone back in.
+fn restart() {
+  power_loss()
+  start([])
+  for name in ["asha", "bala", "supervisor"] {
+    close(name)
+    sign_in(name, name)
+  }
+}
+
+test "crews that number their requests can confirm a line, and can't undo a correction" {
+  with_server(() => {
+    name_fields()
+    western = numbered_book(1, ["1 2 100 90", "2 5 100 0", "5 4 100 270", "4 1 100 180"])
+    expect send("asha", western) == "OK remeasure=0"
+    expect rows_of("AREAS") == ["east open", "west closed 10000.00"]
+
+    // A blunder in the east makes the west provisional.
+    eastern = numbered_book(2, ["2 3 100 90", "3 6 110 0", "6 5 100 270"])
+    expect send("asha", eastern) == "OK remeasure=3"
+    expect rows_of("AREAS") == ["east open", "west closed 10000.00 provisional"]
+    (corners, stones) = (rows_of("CORNERS west"), rows_of("STONES"))
+    expect corners.size == 4 and corners[1] == "2 0.000 100.000 provisional"
+    expect stones.size == 4 and stones[3] == "5 100.000 100.000 origin=1 provisional"
+    expect (corners + stones).all(row => row.ends_with(" provisional"))
+    expect send("asha", "CORNERS east") == "ERR open"
+
+    // The very same figures confirm a line only with a serial.
+    expect send("asha", "LINE 2 3 100 90") == "OK suspect remeasure=3"
+    expect not send("asha", "REMEASURE").contains("confirmed")
+    expect send("asha", "LINE 2 3 100 90 serial=3") == "OK suspect remeasure=3"
+    expect rows_of("REMEASURE")[0] == "2 3 asha among=3 miss=10.000 tolerance=0.245 confirmed"
+
+    // Another crew has its own count.
+    expect send("bala", "LINE 3 6 100 0 serial=2") == "ERR serial last=0"
+    expect send("bala", "LINE 3 6 100 0 serial=1") == "OK closed remeasure=0"
+    areas = "OK 2\neast closed 10000.00\nwest closed 10000.00"
+    expect send("bala", "AREAS") == areas
+    expect not rows_of("STONES").any(row => row.contains("provisional"))
+
+    // A book that's sent again late leaves the correction alone.
+    restart()
+    expect send("asha", eastern) == "ERR serial last=3"
+    expect send("asha", "AREAS") == areas
+    expect send("asha", "LINES").lines().has("3 6 100.000 0.000000 bala")
+
+    // A malformed reading is reported first, and no refusal uses up a serial.
+    expect send("asha", "LINE 6 7 50 90 serial=0") == "ERR args"
+    expect send("asha", "LINE 6 7 50 360 serial=9") == "ERR bearing"
+    for serial in [4, 9] {
+      expect send("asha", numbered_book(serial, ["6 7 50 90", "7 8 x 90"])) == "ERR distance row=2"
+    }
+
+    expect send("asha", "LINE 6 7 50 90 serial=5") == "ERR serial last=3"
+    expect rows_of("LINES").size == 7
+
+    // Only one of two copies is saved, and dropping its line doesn't free its serial.
+    sign_in("second", "asha")
+    spur = "LINE 6 7 50 90 serial=4"
+    expect tasks.map(["asha", "second"], connection => send(connection, spur)).sorted()
+      == ["ERR serial last=4", "OK open remeasure=0"]
+    expect send("supervisor", "DROP LINE 6 7") == "OK"
+    expect send("asha", spur) == "ERR serial last=4"
+    expect rows_of("LINES").size == 7
+  })
+}
+
+test "a book with a malformed serial is refused like one with any other extra word" {
+  with_server(() => {
+    reply = write_bytes("asha", "BOOK 1 {each("serial=0", "x")}\n1 2 100 90\n", 1s)
+    expect reply.bytes() == "ERR args\nERR unknown\n" and reply.is_closed()
+    expect send("bala", "LINES") == "OK 0"
+  })
+}
+
 // ## The server against a plain model
 // The model calls none of the server's code. Its lines all run due north or east, so it needs no
 // trigonometry either.
@@ -449,14 +530,7 @@ fn Model.act(edit self, action: Action) {
       expected = if @plots.swap_remove(plot) { "OK" } else { "ERR missing" }
       expect send("supervisor", "DROP FIELD {plot.name}") == expected
     }
-    :power_loss => {
-      power_loss()
-      start([])
-      for name in ["asha", "bala", "supervisor"] {
-        close(name)
-        sign_in(name, name)
-      }
-    }
+    :power_loss => restart()
   }
 }
 

@@ -1,13 +1,17 @@
 // Reads requests, which README.md describes.
 import ./access
 import ./field { Field }
-import ./reading { Bearing, Degrees, Distance, Ends, Metres, Reading, Stone }
+import ./reading { Bearing, Degrees, Distance, Ends, Metres, Reading, Serial, Stone }
 import ./rejection { Rejection }
 
 const max_book_rows = 1_000
 
 // A book's rows follow its request, one on each line.
-pub type Request = line(Reading) | book(row_count: Size) | order(Order) | query(Query)
+pub type Request =
+  | line(reading: Reading, serial: Serial?)
+  | book(row_count: Size, serial: Serial?)
+  | order(Order)
+  | query(Query)
 
 // A change that only the supervisor may make.
 pub type Order = put_field(name: Text, field: Field) | drop_field(name: Text) | drop_line(Ends)
@@ -27,8 +31,14 @@ pub fn parse(line: [u8]) -> Request {
   verb = words.first() else fail Rejection.unknown
   args = words[1..]
   match verb {
-    "LINE" => :line(parse_reading(args))
-    "BOOK" => :book(parse_row_count(args))
+    "LINE" => {
+      (rest, serial) = split_serial(args)
+      :line(parse_reading(rest), serial)
+    }
+    "BOOK" => {
+      (rest, serial) = split_serial(args)
+      :book(parse_row_count(rest), serial)
+    }
     "FIELD" => :order(parse_field(args))
     "DROP" => :order(parse_drop(args))
     "LINES" => without_args(args, :lines)
@@ -44,6 +54,20 @@ pub fn parse(line: [u8]) -> Request {
 pub fn parse_row(line: [u8]) -> Reading {
   text = line.utf8() else fail Rejection.args
   parse_reading(text.words().list())
+}
+
+// Takes a serial off the end. A malformed one stays, to be refused like any other extra word.
+fn split_serial(args: [Str]) -> ([Str], Serial?) {
+  if args.last() is some(word) and parse_serial(word) is some(serial) {
+    return (args[..args.size - 1], serial)
+  }
+
+  (args, none)
+}
+
+fn parse_serial(word: Str) -> Serial? {
+  digits = try word.strip_prefix("serial=")
+  Serial.of(try digits.parse_digits(10))
 }
 
 fn parse_row_count(args: [Str]) -> Size {

@@ -1,9 +1,41 @@
 test "a reading has two stones, metres and a bearing" {
   expect parse("LINE 12 7 48.25 359.999999\r")
-    == :line(Reading { from: 12, to: 7, distance: 48.25, bearing: 359.999999 })
+    == :line(Reading { from: 12, to: 7, distance: 48.25, bearing: 359.999999 }, none)
   expect parse("LINE 1 2 10") fails :args
   expect parse("LINES 1") fails :args
   expect parse(each("", "line 1 2 10 0", "MEASURE")) fails :unknown
+}
+
+test "a line or a book may end with a serial" {
+  (digits, serial) = each(("1", 1), ("007", 7), ("999999999", 999_999_999))
+  expect parse("LINE 1 2 10 0 serial={digits}\r")
+    == :line(Reading { from: 1, to: 2, distance: 10, bearing: 0 }, serial)
+  expect parse("BOOK 3 serial={digits}") == :book(3, serial)
+}
+
+test "any other extra word is refused" {
+  words = each(
+    "serial=0",
+    "serial=1000000000",
+    "serial=18446744073709551617",
+    "serial=",
+    "serial=+1",
+    "serial=-1",
+    "serial=1_0",
+    "serial=1.0",
+    "SERIAL=1",
+    "1",
+    "serial=1 serial=1",
+    "serial=1 x",
+    "x serial=1",
+  )
+  expect parse("{each("LINE 1 2 10 0", "BOOK 3")} {words}") fails :args
+}
+
+test "nothing else takes a serial" {
+  expect parse_row("1 2 10 0 serial=1") fails :args
+  expect parse("{each("LINE 1 2 10", "BOOK", "DROP LINE 1 2", "AREAS")} serial=1") fails :args
+  expect parse("SIDES serial=1") == :query(:sides("serial=1"))
 }
 
 test "a bearing can be in degrees, minutes and seconds" {

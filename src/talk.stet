@@ -11,7 +11,7 @@ import ./access { Caller }
 import ./line { Ratio }
 import ./protocol { Order, Query, Request }
 import ./reading { Reading }
-import ./rejection { BadRow, Rejection }
+import ./rejection { BadRow, Rejection, WrongSerial }
 import ./replies
 import ./state { database, State }
 import ./survey { Survey }
@@ -52,6 +52,7 @@ pub fn handle_connection(
         Rejection(:unknown) => return connection.send("ERR unknown\n")
         Rejection(reason) => "ERR {reason.name}"
         BadRow(bad) => "ERR {bad.reason.name} row={bad.row}"
+        WrongSerial(wrong) => "ERR serial last={wrong.last}"
         listener.EndReason(reason) => fail reason
         error.Error(failure) => {
           Log.line("can't save a change: {failure}")
@@ -91,15 +92,15 @@ fn respond(
   claim before State.drop_field { caller.is_supervisor() }
 
   match request {
-    :line(reading) => {
-      save(state => state.record(caller.name, reading))
+    :line(reading, serial) => {
+      save(state => state.receive(caller.name, [reading], serial))
       in_turn(caller, state => {
         report(Survey(state, ratio), survey => replies.verdict(survey, reading.ends()))
       })
     }
-    :book(row_count) => {
+    :book(row_count, serial) => {
       readings = read_book(edit connection, row_count)
-      save(state => state.record_all(caller.name, readings))
+      save(state => state.receive(caller.name, readings, serial))
       in_turn(caller, state => report(Survey(state, ratio), replies.book_verdict))
     }
     :order(order) => {
@@ -171,17 +172,8 @@ fn report(survey: Survey, write: pure fn(Survey) -> Text fails Rejection uses no
 }
 
 // Makes a change, and waits until it's on disk. If it's rejected, none of it is kept.
-fn save(change: pure fn(edit State) fails Rejection uses nothing) {
+fn save(change: pure fn(edit State) fails Rejection | WrongSerial uses nothing) {
   claim if succeeds { saved_state.Database.change returned _ }
 
-  rejection: Rejection? = database.change(rules.no_caller(), (state, tx) => {
-    change(edit state) catch reason {
-      tx.rollback()
-      return some(reason)
-    }
-
-    none
-  })
-
-  if rejection is some(reason) { fail reason }
+  database.change(rules.no_caller(), (state, _) => change(edit state))
 }

@@ -441,6 +441,97 @@ test "a book with a malformed serial is refused like one with any other extra wo
   })
 }
 
+test "of the requests that race with one serial, just one is saved" {
+  with_server(() => {
+    for i in 0..3 { sign_in("crew-{i}", "asha") }
+
+    replies = simulate(
+      only: [],
+      () => tasks.map_index(3, i => send("crew-{i}", "LINE 1 {i + 2} 100 90 serial=1")),
+    )
+    expect replies.sorted() == ["ERR serial last=1", "ERR serial last=1", "OK open remeasure=0"]
+    expect replies.find("OK open remeasure=0") is some(winner)
+      and rows_of("LINES") == ["1 {winner + 2} 100.000 90.000000 asha"]
+  })
+}
+
+test "whatever fails, a serial is used up exactly when its whole book is saved" {
+  with_server(() => {
+    sign_in("second", "asha")
+    request = numbered_book(1, outer_lines)
+    replies = simulate(() => tasks.map(["asha", "second"], connection => send(connection, request)))
+    expect replies.count(reply => reply.starts_with("OK")) <= 1
+
+    restart()
+    saved = rows_of("LINES").size
+    was_told = replies.has("OK remeasure=0") or replies.has("ERR serial last=1")
+    expect saved == 6 or (saved == 0 and not was_told)
+    expect send("asha", request) == if saved == 6 { "ERR serial last=1" } else { "OK remeasure=0" }
+  })
+}
+
+// Sends the first book again. Either answer says that it's saved, so it has to outlast a power cut.
+fn check_that_retry_lasts(request: Str) {
+  sign_in("later", "asha")
+  expect send("later", request) is "OK remeasure=0" | "ERR serial last=1"
+  restart()
+  expect rows_of("LINES").size == 6
+  expect send("asha", request) == "ERR serial last=1"
+}
+
+test "whatever failed, a retry's answer still holds after the power is cut" {
+  with_server(() => {
+    request = numbered_book(1, outer_lines)
+    _ = simulate(() => send("asha", request))
+    check_that_retry_lasts(request)
+  })
+}
+
+test "a write that was never synced isn't reported after a crash, and then lost" {
+  with_server(() => {
+    request = numbered_book(1, outer_lines)
+    set_disk_fault(each(:slow(5s), :error))
+    _ = write_bytes("asha", "{request}\n", 1s)
+    scenarios.kill()
+    set_disk_fault(:ok)
+    start([])
+    check_that_retry_lasts(request)
+  })
+}
+
+test "a serial isn't reported as saved while it's still on its way to the disk" {
+  with_server(() => {
+    sign_in("second", "asha")
+    set_disk_fault(:slow(5s))
+    request = "LINE 1 2 100 90 serial=1\n"
+    for connection in ["asha", "second"] {
+      expect write_bytes(connection, request, 1s).bytes().is_empty()
+    }
+
+    expect write_bytes("second", "", 10s).bytes() == "ERR serial last=1\n"
+  })
+}
+
+test "a copy isn't told that its serial was saved if saving the original fails" {
+  with_server(() => {
+    sign_in("second", "asha")
+    set_disk_fault(each(:full, :error))
+    expect tasks.map(["asha", "second"], connection => send(connection, "LINE 1 2 100 90 serial=1"))
+      == ["ERR down", "ERR down"]
+  })
+}
+
+test "a serial that a full disk refused stays free" {
+  with_server(() => {
+    set_disk_fault(:full)
+    expect send("asha", "LINE 1 2 100 90 serial=1") == "ERR down"
+    set_disk_fault(:ok)
+    sign_in("later", "asha")
+    expect send("later", "LINE 1 2 100 90 serial=2") == "ERR serial last=0"
+    expect send("later", "LINE 1 2 100 90 serial=1") == "OK open remeasure=0"
+  })
+}
+
 // ## The server against a plain model
 // The model calls none of the server's code. Its lines all run due north or east, so it needs no
 // trigonometry either.

@@ -560,14 +560,21 @@ table Plot | stones: Str {
   whole    | "1 2 3 6 5 4"
 }
 
+// How a request's serial compares with its crew's last that was saved.
+table Numbering | step: Int {
+  again         | 0
+  next          | 1
+  ahead         | 2
+}
+
 type Crew = asha | bala
 data Shot { boundary: Boundary, length: Length, is_backward: Bool }
 data Kept { crew: Crew, latest: Shot, previous: Shot? }
 type Shots = List<Shot> where it.size <= 4
 
 type Action =
-  | line(Crew, Shot)
-  | book(Crew, Shots)
+  | line(Crew, Shot, Numbering?)
+  | book(Crew, Shots, Numbering?)
   | drop_line(Boundary)
   | name(Plot)
   | drop_field(Plot)
@@ -575,7 +582,11 @@ type Action =
 
 type Actions = List<Action> where it.size <= 10
 
-data Model { lines: Map<Boundary, Kept> = Map(), plots: Set<Plot> = Set() }
+data Model {
+  lines: Map<Boundary, Kept> = Map(),
+  plots: Set<Plot> = Set(),
+  serials: Map<Crew, Int> = Map(),
+}
 
 fn Shot.row(self) -> Text {
   (low, high) = (@boundary.low, @boundary.high)
@@ -591,23 +602,33 @@ fn Kept.is_confirmed(self) -> Bool {
   (earlier.length.mm - @latest.length.mm).abs() <= earlier.allowance() + @latest.allowance()
 }
 
-fn Model.record(edit self, crew: Crew, shot: Shot) {
-  earlier = @lines.get(shot.boundary)
-  if earlier?.crew == crew and earlier?.latest == shot { return }
-  @lines[shot.boundary] = Kept { crew, latest: shot, previous: earlier?.latest }
+// Sends a request that has these shots, with any serial between its first line and its rows.
+fn Model.submit(edit self, crew: Crew, shots: [Shot], numbering: Numbering?, head: Str, rows: Str) {
+  last = @serials.get(crew) else 0
+  serial = numbering.map(kind => max(last + kind.step, 1))
+  word = if serial is some(number) { " serial={number}" } else { "" }
+  reply = send(crew.name, "{head}{word}{rows}")
+  if serial is not none and serial != last + 1 {
+    expect reply == "ERR serial last={last}"
+    return
+  }
+
+  expect reply.starts_with("OK ")
+  if serial is some(number) { @serials[crew] = number }
+  for shot in shots {
+    earlier = @lines.get(shot.boundary)
+    if serial is none and earlier?.crew == crew and earlier?.latest == shot { continue }
+    @lines[shot.boundary] = Kept { crew, latest: shot, previous: earlier?.latest }
+  }
 }
 
 // Takes the action on both the server and the model.
 fn Model.act(edit self, action: Action) {
   match action {
-    :line(crew, shot) => {
-      expect send(crew.name, "LINE {shot.row()}").starts_with("OK ")
-      @record(crew, shot)
-    }
-    :book(crew, shots) => {
+    :line(crew, shot, numbering) => @submit(crew, [shot], numbering, "LINE {shot.row()}", "")
+    :book(crew, shots, numbering) => {
       rows = shots.map(shot => "\n{shot.row()}").join("")
-      expect send(crew.name, "BOOK {shots.size}{rows}").starts_with("OK ")
-      for shot in shots { @record(crew, shot) }
+      @submit(crew, shots, numbering, "BOOK {shots.size}", rows)
     }
     :drop_line(boundary) => {
       expected = if @lines.swap_remove(boundary) is none { "ERR missing" } else { "OK" }
@@ -713,7 +734,7 @@ test "the replies agree with a plain model, and with each other" (actions: Actio
   // It starts with every field closed, which random actions would seldom reach.
   var opening = Plot.all.map(plot => Action.name(plot))
   for boundary in Boundary.all {
-    opening.push(:line(:asha, Shot { boundary, length: :exact, is_backward: false }))
+    opening.push(:line(:asha, Shot { boundary, length: :exact, is_backward: false }, none))
   }
 
   with_server(() => {

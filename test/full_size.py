@@ -192,6 +192,33 @@ def brick_village():
         assert [row[1] for row in supervisor.rows("AREAS")] == ["closed"] * len(fields)
 
 
+def numbered_books():
+    """A crew numbers its books, and sends every one of them on each of four connections."""
+    readings = [f"{stone} {stone + 1} 100 90" for stone in range(1, MAX_LINES + 1)]
+    count, saved = MAX_LINES // MAX_BOOK_ROWS, []
+
+    def send(client, serial):
+        rows = readings[(serial - 1) * MAX_BOOK_ROWS : serial * MAX_BOOK_ROWS]
+        reply = client.ask("\n".join([f"BOOK {len(rows)} serial={serial}"] + rows))
+        if reply == "OK remeasure=0":
+            saved.append(serial)
+        else:
+            assert int(reply.removeprefix("ERR serial last=")) >= serial, reply
+
+    with server("numbered"):
+        in_parallel(["asha"] * 4, sorted([*range(1, count + 1)] * 4), send)
+        assert sorted(saved) == [*range(1, count + 1)]
+
+    with server("numbered") as supervisor:
+        # The survey is full. A wrong serial is reported before that, and the right one stays free.
+        crew, rows = Client("asha"), "1 2 500 0\n900001 900002 5 0"
+        assert crew.ask(f"BOOK 2 serial={count}\n{rows}") == f"ERR serial last={count}"
+        assert crew.ask(f"BOOK 2 serial={count + 1}\n{rows}") == "ERR full"
+        assert crew.ask(f"LINE 900001 900002 5 0 serial={count + 1}") == "ERR full"
+        assert [row[2] for row in supervisor.rows("LINES")] == ["100.000"] * MAX_LINES
+        assert crew.ask(f"LINE 1 2 500 0 serial={count + 1}") == "OK open remeasure=0"
+
+
 def long_traverse():
     """One loop through every stone, which can't tell which of its lines holds a blunder."""
     turns = {stone: stone / MAX_LINES * math.tau for stone in range(1, MAX_LINES + 1)}
@@ -298,7 +325,7 @@ def nonsense():
 
 
 if __name__ == "__main__":
-    quick = [village, long_traverse, ladder, brick_village, two_tapes, eager_crew]
+    quick = [village, numbered_books, long_traverse, ladder, brick_village, two_tapes, eager_crew]
     slow = [sloppy, nonsense, blundered, any_village]
     for case in slow if "--slow" in sys.argv else quick:
         began = time.monotonic()

@@ -167,9 +167,15 @@ fields. Once the lists were empty, no blunder over 0.37 m was left in any loop.
 
 **Proved of the saved data,** taking the store's word for its own operations:
 - A reading is kept unless the survey is full. The one that it replaces becomes the previous reading,
-  but a retry changes nothing. A book that's accepted leaves each line with its last row's reading.
+  but the same crew's very same figures with no serial change nothing. A book that's accepted leaves
+  each line with its last row's reading.
 - Neither touches another line, or any field. Dropping a line takes away just that line. Naming or
   dropping a field touches no line and no other field.
+- A numbered request is refused for its serial exactly if that isn't one more than its sender's count.
+  It then changes nothing, and the refusal has that count. If it's accepted, the count becomes its
+  serial, in the same change as its readings.
+- A count only ever goes up, by one, so no serial is accepted twice. A request that's refused or has no
+  serial, another name's request, `FIELD` and `DROP` all leave it alone.
 - A request drops a line only if it's the supervisor's order to drop that line, and only the
   supervisor's requests name or drop a field.
 - A write succeeds only after the store has returned from its change. No change keeps a line under the
@@ -187,9 +193,11 @@ fields. Once the lists were empty, no blunder over 0.37 m was left in any loop.
 - That the checks above never fail, that the search ends, and that measuring again empties the list.
 - The trigonometry that turns a reading into an offset, which the proofs take as given.
 - The least squares, whether a line is `open` or `closed`, and that a stone is joined to its origin.
-- Parsing and sign-in, and that a request saves the reading that was sent, under its sender's name.
+- Parsing and sign-in, and that a request saves the readings that were sent.
 - That the text of each reply shows the list and the map that the proofs are about. The server is
   compared with a plain model, and its replies with each other.
 - That acknowledged writes survive a crash, that a book is saved whole or not at all, and that one
   which fits is accepted.
+- That a serial is saved along with its readings through races, crashes and disk failures, and that
+  `last=M` is only said once request M is on disk.
 - That replies come in good time, and that one crew's turns don't hold up another's.

@@ -12,13 +12,16 @@ import server/slots
 import ./access
 import ./line { Ratio }
 import ./replies
-import ./state { database }
+import ./state { database, State }
 import ./survey { Survey }
 import ./talk
 
 // Nothing copies the survey, or works on it, until its turn has come.
 claim before Survey.new inside slots.run_when_free { true }
 claim before talk.report inside slots.run_when_free { true }
+
+// No reading is saved without going past the check of its request's serial.
+claim never uses State.record except [State.receive]
 
 // Only the replies that mark their figures make a map.
 claim never uses Survey.plan except [replies.areas, replies.corners, replies.stones]

@@ -63,6 +63,9 @@ pub fn State.receive(edit self, crew: Str, readings: [Reading], serial: Serial?)
 
   claim if succeeds { @has_book(crew, readings) }
 
+  // Only a reading with no serial can be taken for a retry.
+  claim before State.record(_, _, _, is_numbered) { is_numbered == (serial is not none) }
+
   if serial is some(given) and given != @last_serial(crew) + 1 {
     fail WrongSerial { last: @last_serial(crew) }
   }
@@ -144,7 +147,7 @@ pub fn State.drop_line(edit self, ends: Ends) {
     other == ends or @lines.get(other) == (old @lines).get(other)
   }
 
-  claim identical(@fields, old @fields)
+  claim identical(@fields, old @fields) and identical(@serials, old @serials)
 
   if not @lines.has(ends) { fail Rejection.missing }
   @lines.remove(ends)
@@ -173,7 +176,7 @@ pub fn State.put_field(edit self, name: Str, take field: Field) {
     other == name or @fields.get(other) == (old @fields).get(other)
   }
 
-  claim identical(@lines, old @lines)
+  claim identical(@lines, old @lines) and identical(@serials, old @serials)
 
   if @fields.size() >= max_fields and not @fields.has(name) { fail Rejection.full }
   @fields.put(name, field)
@@ -187,7 +190,7 @@ pub fn State.drop_field(edit self, name: Str) {
     other == name or @fields.get(other) == (old @fields).get(other)
   }
 
-  claim identical(@lines, old @lines)
+  claim identical(@lines, old @lines) and identical(@serials, old @serials)
 
   if not @fields.has(name) { fail Rejection.missing }
   @fields.remove(name)

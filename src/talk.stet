@@ -82,6 +82,11 @@ fn respond(
   // A write is only acknowledged once it has been saved.
   claim if succeeds and request is not :query(_) { save returned _ }
 
+  // Readings are counted under their sender's name, with the serial that their request had.
+  claim before State.receive(_, crew, _, given) {
+    crew == caller.name and request is :line(_, sent) | :book(_, sent) and given == sent
+  }
+
   // Only the supervisor's order to drop a line takes it away.
   claim before State.drop_line(_, dropped) {
     caller.is_supervisor() and request is :order(:drop_line(ends)) and ends == dropped

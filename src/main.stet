@@ -21,7 +21,7 @@ claim before Survey.new inside slots.run_when_free { true }
 claim before talk.report inside slots.run_when_free { true }
 
 // No reading is saved without going past the check of its request's serial.
-claim never uses State.record except [State.receive]
+claim never uses State.record except [State.record_all]
 
 // Only the replies that mark their figures make a map.
 claim never uses Survey.plan except [replies.areas, replies.corners, replies.stones]

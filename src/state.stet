@@ -39,41 +39,6 @@ pub State is saved_state.Stored {
   }
 }
 
-fn State.last_serial(self, crew: Str) -> Int { @serials.get(crew) else 0 }
-
-// Takes in one request's readings, and uses up its serial. If it fails, the caller has to discard
-// the change.
-pub fn State.receive(edit self, crew: Str, readings: [Reading], serial: Serial?) {
-  spec last = (old self).last_serial(crew)
-
-  // Any serial but the next is refused, before the survey can be found full, and changes nothing.
-  claim (fails WrongSerial) == (serial is some(given) and given != last + 1)
-  claim if fails WrongSerial(wrong) { wrong.last == last and identical(self, old self) }
-
-  // A serial is used up exactly when all of its readings are taken, and no other count changes.
-  claim if succeeds and serial is some(given) {
-    @last_serial(crew) == given
-  } else {
-    identical(@serials, old @serials)
-  }
-
-  claim every other: Text {
-    other == crew or @serials.get(other) == (old @serials).get(other)
-  }
-
-  claim if succeeds { @has_book(crew, readings) }
-
-  // Only a reading with no serial can be taken for a retry.
-  claim before State.record(_, _, _, is_numbered) { is_numbered == (serial is not none) }
-
-  if serial is some(given) and given != @last_serial(crew) + 1 {
-    fail WrongSerial { last: @last_serial(crew) }
-  }
-
-  @record_all(crew, readings, is_numbered: serial is not none)
-  if serial is some(given) { @serials.put(crew, given) }
-}
-
 // A reading replaces any earlier one of the same line.
 pub fn State.record(edit self, crew: Str, reading: Reading, is_numbered: Bool = false) {
   // The reading is kept unless the survey is full.
@@ -112,31 +77,59 @@ pub fn State.record(edit self, crew: Str, reading: Reading, is_numbered: Bool = 
   @lines.put(ends, Measured { crew, latest: reading, previous: earlier?.latest })
 }
 
-// Whether each of a book's lines has the book's last reading of it.
-spec fn State.has_book(self, crew: Str, readings: [Reading]) -> Bool {
-  every at, reading in readings {
-    readings[at + 1..].any(later => later.ends() == reading.ends())
-      or (@lines.get(reading.ends()) is some(kept) and kept.latest == reading and kept.crew == crew)
-  }
-}
+fn State.last_serial(self, crew: Str) -> Int { @serials.get(crew) else 0 }
 
-// Records a book's readings in order. If it fails, the caller has to discard the change.
-pub fn State.record_all(edit self, crew: Str, readings: [Reading], is_numbered: Bool = false) {
-  claim if succeeds { @has_book(crew, readings) }
+// Records one request's readings in order, and uses up its serial. If it fails, the caller has to
+// discard the change.
+pub fn State.record_all(edit self, crew: Str, readings: [Reading], serial: Serial?) {
+  spec last = (old self).last_serial(crew)
+
+  // Any serial but the next is refused, before the survey can be found full, and changes nothing.
+  claim (fails WrongSerial) == (serial is some(given) and given != last + 1)
+  claim if fails WrongSerial(wrong) { wrong.last == last and identical(self, old self) }
+
+  // A serial is used up exactly when all of its readings are taken, and no other count changes.
+  claim if succeeds and serial is some(given) {
+    @last_serial(crew) == given
+  } else {
+    identical(@serials, old @serials)
+  }
+
+  claim every other: Text {
+    other == crew or @serials.get(other) == (old @serials).get(other)
+  }
+
+  // Only a reading with no serial can be taken for a retry.
+  claim before State.record(_, _, _, is_numbered) { is_numbered == (serial is not none) }
+
+  // Each line is left with the book's last reading of it.
+  claim if succeeds {
+    every at, reading in readings {
+      readings[at + 1..].any(later => later.ends() == reading.ends())
+        or (@lines.get(reading.ends()) is some(kept)
+          and kept.latest == reading
+          and kept.crew == crew)
+    }
+  }
 
   // Nothing else is touched.
   claim every other: Ends {
     readings.any(reading => reading.ends() == other) or @lines.get(other) == (old @lines).get(other)
   }
 
-  claim identical(@fields, old @fields) and identical(@serials, old @serials)
+  claim identical(@fields, old @fields)
 
   // The store's rule holds even of a book that stops partway.
   claim every ends: Ends {
     @lines.get(ends) == (old @lines).get(ends) or @lines.get(ends)?.latest.ends() == ends
   }
 
-  for reading in readings { @record(crew, reading, is_numbered) }
+  if serial is some(given) and given != @last_serial(crew) + 1 {
+    fail WrongSerial { last: @last_serial(crew) }
+  }
+
+  for reading in readings { @record(crew, reading, is_numbered: serial is not none) }
+  if serial is some(given) { @serials.put(crew, given) }
 }
 
 pub fn State.drop_line(edit self, ends: Ends) {

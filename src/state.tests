@@ -28,27 +28,27 @@ test "the store refuses a count that skips, goes back or is forgotten" {
 
 test "the very same figures are a new measurement only if they're numbered" {
   var state = State {}
-  state.receive("asha", [north], 1)
-  state.receive("asha", [north], none)
-  expect state.receive("asha", [north], each(1, 3)) fails WrongSerial { last: 1 }
+  state.record_all("asha", [north], 1)
+  state.record_all("asha", [north], none)
+  expect state.record_all("asha", [north], each(1, 3)) fails WrongSerial { last: 1 }
   expect state.all_lines() == [Measured { crew: "asha", latest: north }]
 
-  state.receive("asha", [north], 2)
+  state.record_all("asha", [north], 2)
   expect state.all_lines() == [Measured { crew: "asha", latest: north, previous: north }]
 }
 
 test "a numbered book may repeat a row, or have none" {
   var state = State {}
-  state.receive("asha", [], 1)
-  state.receive("asha", [north, north], 2)
+  state.record_all("asha", [], 1)
+  state.record_all("asha", [north, north], 2)
   expect state.all_lines() == [Measured { crew: "asha", latest: north, previous: north }]
 }
 
 test "the count doesn't start again after the highest serial" {
   var state = State {}
   state.serials.put("asha", 999_999_998)
-  state.receive("asha", [north], 999_999_999)
-  expect state.receive("asha", [north], each(1, 999_999_999)) fails WrongSerial {
+  state.record_all("asha", [north], 999_999_999)
+  expect state.record_all("asha", [north], each(1, 999_999_999)) fails WrongSerial {
     last: 999_999_999,
   }
 }

@@ -83,7 +83,7 @@ fn respond(
   claim if succeeds and request is not :query(_) { save returned _ }
 
   // Readings are counted under their sender's name, with the serial that their request had.
-  claim before State.receive(_, crew, _, given) {
+  claim before State.record_all(_, crew, _, given) {
     crew == caller.name and request is :line(_, sent) | :book(_, sent) and given == sent
   }
 
@@ -98,14 +98,14 @@ fn respond(
 
   match request {
     :line(reading, serial) => {
-      save(state => state.receive(caller.name, [reading], serial))
+      save(state => state.record_all(caller.name, [reading], serial))
       in_turn(caller, state => {
         report(Survey(state, ratio), survey => replies.verdict(survey, reading.ends()))
       })
     }
     :book(row_count, serial) => {
       readings = read_book(edit connection, row_count)
-      save(state => state.receive(caller.name, readings, serial))
+      save(state => state.record_all(caller.name, readings, serial))
       in_turn(caller, state => report(Survey(state, ratio), replies.book_verdict))
     }
     :order(order) => {

@@ -101,6 +101,9 @@ A request with no serial leaves the count alone, and has two risks. If it's sent
 a newer correction, bring back a line that was dropped, or falsely confirm one. And a crew's very same
 figures count as a retry and confirm nothing, unless it sends them from the line's other end.
 
+Data from before serials opens with every count at 0. Back it up first if you may go back to the earlier
+build, which refuses the new data.
+
 ## How long it takes
 Each reply is worked out afresh, so its time depends on the survey's size and on its blunders. These
 were measured on four cores, with close to 50,000 lines.
@@ -130,7 +133,7 @@ doesn't put every blunder on the list.** Where two are close together:
 
 So don't rely on a figure that's marked `provisional`. **An unmarked figure can still change,** since a
 later line can shift it or show up a blunder. It only says that every loop measured so far closes within
-its tolerance, and no loop shows errors that cancel.
+its tolerance. No loop shows errors that cancel, so it can even be wrong.
 
 This is what became of 792 blunders, on 3% of the lines of forty made-up villages of 203 brick-shaped
 fields. Once the lists were empty, no blunder over 0.37 m was left in any loop.
@@ -166,9 +169,9 @@ fields. Once the lists were empty, no blunder over 0.37 m was left in any loop.
   `provisional` exactly if that survey's list has a line on it. No other reply makes a map.
 
 **Proved of the saved data,** taking the store's word for its own operations:
-- A reading is kept unless the survey is full. The one that it replaces becomes the previous reading,
-  but the same crew's very same figures with no serial change nothing. A book that's accepted leaves
-  each line with its last row's reading.
+- A reading that passes the check of its serial is kept, under its sender's name, unless the survey is
+  full. The one that it replaces becomes the previous reading, but the same crew's very same figures
+  with no serial change nothing. A book that's accepted leaves each line with its last row's reading.
 - Neither touches another line, or any field. Dropping a line takes away just that line. Naming or
   dropping a field touches no line and no other field.
 - A numbered request is refused for its serial exactly if that isn't one more than its sender's count.

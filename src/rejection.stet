@@ -18,4 +18,5 @@ pub type Rejection =
 pub data BadRow { row: Int, reason: Rejection }
 
 // The request's serial wasn't one more than `last`, which is its sender's last saved one, or 0.
+// The client gets "ERR serial" and that number.
 pub data WrongSerial { last: Int }

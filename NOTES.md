@@ -16,6 +16,10 @@ None.
 6. A numbered request is saved at most once, however often, however late and on however many
    connections it's sent.
 7. If the server says `last=M`, that name's requests 1 to M were each saved whole.
+8. A correction never alters a saved reading. Once it's removed, every reply is as if it had never been
+   set.
+9. Each reply applies the corrections of one moment, each exactly once, and only to its own instrument's
+   readings. Rules 1 to 4 hold of the corrected readings.
 
 ## Other rules
 - A loop's northing and easting are each held to the tolerance separately, so a diagonal miss can pass
@@ -26,19 +30,29 @@ None.
   shared, enough lines are listed to break every bad loop. Other lines may explain the readings as well
   or better, and those stay in use until a later round.
 - Coordinates are local to the village, and aren't tied to a map grid.
-- The list depends only on the readings that are kept and the ratio, and not on the order in which
-  different lines arrived. Restarting with another ratio judges every line afresh.
+- The list depends only on the readings that are kept, their corrections and the ratio, and not on the
+  order in which different lines arrived. Restarting with another ratio judges every line afresh.
 - Where blunders are close together, some may be listed only after their neighbors have been
   measured again. Until then they're in no accepted loop, or are within the tolerance of each.
 - A blunder's neighbors can be listed with it. The search for loops that would clear them goes about
   2,000 stones out from the bad loop.
-- A line is confirmed if its last two readings differ by no more than their two allowances. The same
-  crew sending a line's latest reading again with no serial is taken for a retry, and confirms nothing.
-  With the right serial, every reading is a new measurement.
+- A line is confirmed if its last two readings differ by no more than their two allowances, once each
+  has its own instrument's correction. The same crew sending a line's latest reading again, with the same
+  instrument and no serial, is taken for a retry, and confirms nothing. With the right serial, every
+  reading is a new measurement.
 - Each name's serials start at 1 and go up by one. A serial is used up exactly when its request is
   saved, even if that's a book of no rows. Nothing else changes the count.
-- A serial that's malformed or out of range is just an extra word. As after any `BOOK` that gets a
-  plain `ERR args`, the rows aren't read as a book's, so the first one gets `ERR unknown`.
+- A serial that's malformed or out of range is just an extra word. After a `BOOK` that gets a plain
+  `ERR args`, for that or for a bad `with=`, the rows aren't read as a book's, so the first one gets
+  `ERR unknown`.
+- A turn may have a minus sign. Neither a turn nor a scale may have a plus sign or an exponent. As in a
+  reading, zeros after the last place that counts are ignored.
+- A malformed instrument in `CORRECT` or `SUGGEST` is `ERR name`. As with `FIELD`, a malformed `CORRECT`
+  is reported before `ERR denied`.
+- Replacing or removing a correction needs no room, and removing one that isn't there is `OK`.
+- To `SUGGEST`, a side belongs to the instrument of its latest reading. A scale that's halfway between
+  two millionths is rounded up, and the ranges are tested after rounding.
+- `SUGGEST` answers as if there were room for its correction, even if `CORRECT` would get `ERR full`.
 - Only a line's last two readings are kept. Dropping the line forgets both.
 - An area is never final. A later line can shift it slightly, or open its field again.
 - A book may have a line twice, and its rows then count as readings in that order. So in a numbered

@@ -532,6 +532,26 @@ test "a serial that a full disk refused stays free" {
   })
 }
 
+// ## Instruments
+
+test "a line shows its instrument only if that isn't named after its crew" {
+  with_server(() => {
+    expect send("asha", "BOOK 2 with=tape\n1 2 100 90\n2 3 100 90") == "OK remeasure=0"
+    for request in ["3 4 9 0 with=tape serial=1", "4 5 9 0 with=bala", "5 6 9 0 with=asha"] {
+      expect send("bala", "LINE {request}") == "OK open remeasure=0"
+    }
+
+    restart()
+    expect rows_of("LINES") == [
+      "1 2 100.000 90.000000 asha with=tape",
+      "2 3 100.000 90.000000 asha with=tape",
+      "3 4 9.000 0.000000 bala with=tape",
+      "4 5 9.000 0.000000 bala",
+      "5 6 9.000 0.000000 bala with=asha",
+    ]
+  })
+}
+
 // ## The server against a plain model
 // The model calls none of the server's code. Its lines all run due north or east, so it needs no
 // trigonometry either.

@@ -8,10 +8,13 @@ const max_book_rows = 1_000
 
 // A book's rows follow its request, one on each line.
 pub type Request =
-  | line(reading: Reading, serial: Serial?)
-  | book(row_count: Size, serial: Serial?)
+  | line(reading: Reading, tags: Tags)
+  | book(row_count: Size, tags: Tags)
   | order(Order)
   | query(Query)
+
+// What a LINE or a BOOK may end with, in either order.
+pub data Tags { serial: Serial? = none, instrument: Text? = none }
 
 // A change that only the supervisor may make.
 pub type Order = put_field(name: Text, field: Field) | drop_field(name: Text) | drop_line(Ends)
@@ -32,12 +35,12 @@ pub fn parse(line: [u8]) -> Request {
   args = words[1..]
   match verb {
     "LINE" => {
-      (rest, serial) = split_serial(args)
-      :line(parse_reading(rest), serial)
+      (rest, tags) = split_tags(args)
+      :line(parse_reading(rest), tags)
     }
     "BOOK" => {
-      (rest, serial) = split_serial(args)
-      :book(parse_row_count(rest), serial)
+      (rest, tags) = split_tags(args)
+      :book(parse_row_count(rest), tags)
     }
     "FIELD" => :order(parse_field(args))
     "DROP" => :order(parse_drop(args))
@@ -56,13 +59,22 @@ pub fn parse_row(line: [u8]) -> Reading {
   parse_reading(text.words().list())
 }
 
-// Takes a serial off the end. A malformed one stays, to be refused like any other extra word.
-fn split_serial(args: [Str]) -> ([Str], Serial?) {
-  if args.last() is some(word) and parse_serial(word) is some(serial) {
-    return (args[..args.size - 1], serial)
+// Takes the tags off the end. A malformed or second serial stays, to be refused like any other
+// extra word.
+fn split_tags(args: [Str]) -> ([Str], Tags) {
+  var tags = Tags {}
+  for at, word in reverse args {
+    if word.strip_prefix("with=") is some(name) {
+      if tags.instrument is not none or not access.is_usable_name(name) { fail Rejection.args }
+      tags.instrument = name
+    } else if tags.serial is none and parse_serial(word) is some(serial) {
+      tags.serial = serial
+    } else {
+      return (args[..at + 1], tags)
+    }
   }
 
-  (args, none)
+  (args[..0], tags)
 }
 
 fn parse_serial(word: Str) -> Serial? {

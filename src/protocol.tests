@@ -1,6 +1,6 @@
 test "a reading has two stones, metres and a bearing" {
   expect parse("LINE 12 7 48.25 359.999999\r")
-    == :line(Reading { from: 12, to: 7, distance: 48.25, bearing: 359.999999 }, none)
+    == :line(Reading { from: 12, to: 7, distance: 48.25, bearing: 359.999999 }, Tags {})
   expect parse("LINE 1 2 10") fails :args
   expect parse("LINES 1") fails :args
   expect parse(each("", "line 1 2 10 0", "MEASURE")) fails :unknown
@@ -9,8 +9,8 @@ test "a reading has two stones, metres and a bearing" {
 test "a line or a book may end with a serial" {
   (digits, serial) = each(("1", 1), ("007", 7), ("999999999", 999_999_999))
   expect parse("LINE 1 2 10 0 serial={digits}\r")
-    == :line(Reading { from: 1, to: 2, distance: 10, bearing: 0 }, serial)
-  expect parse("BOOK 3 serial={digits}") == :book(3, serial)
+    == :line(Reading { from: 1, to: 2, distance: 10, bearing: 0 }, Tags { serial })
+  expect parse("BOOK 3 serial={digits}") == :book(3, Tags { serial })
 }
 
 test "any other extra word is refused" {
@@ -36,6 +36,37 @@ test "nothing else takes a serial" {
   expect parse_row("1 2 10 0 serial=1") fails :args
   expect parse("{each("LINE 1 2 10", "BOOK", "DROP LINE 1 2", "AREAS")} serial=1") fails :args
   expect parse("SIDES serial=1") == :query(:sides("serial=1"))
+}
+
+test "a line or a book may name its instrument, before or after any serial" {
+  name = each("ts2", "फीता", "serial=2", "with=", "a".repeat(64))
+  (words, serial): (Text, Serial?) =
+    each(("with={name}", none), ("with={name} serial=1", 1), ("serial=1 with={name}", 1))
+  tags = Tags { serial, instrument: name }
+  expect parse("LINE 1 2 10 0 {words}\r")
+    == :line(Reading { from: 1, to: 2, distance: 10, bearing: 0 }, tags)
+  expect parse("BOOK 3 {words}") == :book(3, tags)
+}
+
+test "an instrument that's malformed, misplaced or given twice is refused" {
+  words = each(
+    "with=",
+    "with= serial=1",
+    "with={"a".repeat(65)}",
+    "with=a\u{1b}b",
+    "WITH=a",
+    "with=a with=a",
+    "with=a serial=1 with=b",
+    "serial=1 with=a serial=1",
+    "with=a serial=0",
+    "with=a x",
+  )
+  expect parse("{each("LINE 1 2 10 0", "BOOK 3")} {words}") fails :args
+}
+
+test "nothing else takes an instrument" {
+  expect parse_row("1 2 10 0 with=a") fails :args
+  expect parse("{each("LINE 1 2 10", "BOOK", "DROP LINE 1 2", "LINES")} with=a") fails :args
 }
 
 test "a bearing can be in degrees, minutes and seconds" {

@@ -32,7 +32,8 @@ expect square_metres(2_009_999) == 1.00 and square_metres(2_010_000) == 1.01
 pub fn lines(survey: Survey) -> Text {
   listing(survey.lines.map(line => {
     reading = line.latest
-    "{reading.from} {reading.to} {reading.distance} {reading.bearing} {line.crew}"
+    note = if line.instrument() == line.crew { "" } else { " with={line.instrument()}" }
+    "{reading.from} {reading.to} {reading.distance} {reading.bearing} {line.crew}{note}"
   }))
 }
 

@@ -9,7 +9,28 @@ const max_lines = 50_000
 const max_fields = 20_000
 
 // Only the latest reading is used, and `crew` sent it. The one before may confirm it.
-pub data Measured { crew: Text, latest: Reading, previous: Reading? = none }
+pub data Measured {
+  crew: Text,
+  latest: Reading,
+  previous: Reading? = none,
+
+  // Each reading's instrument, or none for the one that's named after `crew`, as in older data.
+  latest_with: Text? = none,
+  previous_with: Text? = none,
+}
+
+pub fn Measured.instrument(self) -> Str { @latest_with else @crew }
+
+pub fn Measured.previous_instrument(self) -> Str { @previous_with else @crew }
+
+fn unless_named_after(crew: Str, instrument: Str) -> Text? {
+  if instrument == crew { none } else { instrument }
+}
+
+// Whether the latest reading is just this one, from the same crew and instrument.
+spec fn Measured.holds(self, crew: Str, instrument: Str, reading: Reading) -> Bool {
+  @latest == reading and @crew == crew and @instrument() == instrument
+}
 
 pub type State {
   lines: store.Table<Ends, Measured> = store.Table(max_rows: max_lines),
@@ -40,19 +61,25 @@ pub State is saved_state.Stored {
 }
 
 // A reading replaces any earlier one of the same line.
-pub fn State.record(edit self, crew: Str, reading: Reading, is_numbered: Bool = false) {
+pub fn State.record(
+  edit self,
+  crew: Str,
+  instrument: Str,
+  reading: Reading,
+  is_numbered: Bool = false,
+) {
   // The reading is kept unless the survey is full.
   claim succeeds == ((old @lines).has(reading.ends()) or (old @lines).size() < max_lines)
   claim if succeeds {
-    @lines.get(reading.ends()) is some(kept) and kept.latest == reading and kept.crew == crew
+    @lines.get(reading.ends()) is some(kept) and kept.holds(crew, instrument, reading)
   }
 
   // The one that it replaces becomes the previous reading, but an unnumbered retry changes nothing.
   claim if @lines.get(reading.ends()) is some(kept) {
     match (old @lines).get(reading.ends()) {
       none => kept.previous is none
-      some(was) if not is_numbered and was.crew == crew and was.latest == reading => kept == was
-      some(was) => kept.previous == was.latest
+      some(was) if not is_numbered and was.holds(crew, instrument, reading) => kept == was
+      some(was) => kept.previous == was.latest and kept.previous_instrument() == was.instrument()
     }
   }
 
@@ -69,19 +96,37 @@ pub fn State.record(edit self, crew: Str, reading: Reading, is_numbered: Bool = 
   if earlier is none and @lines.size() >= max_lines { fail Rejection.full }
 
   // A crew that lost its reply sends the same again, and that mustn't count as a confirmation.
-  // Without a serial, only its figures can show that it's a retry.
-  if not is_numbered and earlier is some(same) and same.crew == crew and same.latest == reading {
-    return
-  }
+  // Without a serial, only its figures and its instrument can show that it's a retry.
+  is_repeat = earlier is some(same)
+    and same.crew == crew
+    and same.instrument() == instrument
+    and same.latest == reading
+  if is_repeat and not is_numbered { return }
 
-  @lines.put(ends, Measured { crew, latest: reading, previous: earlier?.latest })
+  @lines.put(ends, Measured {
+    crew,
+    latest: reading,
+    previous: earlier?.latest,
+    latest_with: unless_named_after(crew, instrument),
+    previous_with: if earlier is some(was) {
+      unless_named_after(crew, was.instrument())
+    } else {
+      none
+    },
+  })
 }
 
 fn State.last_serial(self, crew: Str) -> Int { @serials.get(crew) else 0 }
 
 // Records one request's readings in order, and uses up its serial. If it fails, the caller has to
 // discard the change.
-pub fn State.record_all(edit self, crew: Str, readings: [Reading], serial: Serial?) {
+pub fn State.record_all(
+  edit self,
+  crew: Str,
+  instrument: Str,
+  readings: [Reading],
+  serial: Serial?,
+) {
   spec last = (old self).last_serial(crew)
 
   // Any serial but the next is refused, before the survey can be found full, and changes nothing.
@@ -100,15 +145,13 @@ pub fn State.record_all(edit self, crew: Str, readings: [Reading], serial: Seria
   }
 
   // Only a reading with no serial can be taken for a retry.
-  claim before State.record(_, _, _, is_numbered) { is_numbered == (serial is not none) }
+  claim before State.record(_, _, _, _, is_numbered) { is_numbered == (serial is not none) }
 
   // Each line is left with the book's last reading of it.
   claim if succeeds {
     every at, reading in readings {
       readings[at + 1..].any(later => later.ends() == reading.ends())
-        or (@lines.get(reading.ends()) is some(kept)
-          and kept.latest == reading
-          and kept.crew == crew)
+        or (@lines.get(reading.ends()) is some(kept) and kept.holds(crew, instrument, reading))
     }
   }
 
@@ -128,7 +171,10 @@ pub fn State.record_all(edit self, crew: Str, readings: [Reading], serial: Seria
     fail WrongSerial { last: @last_serial(crew) }
   }
 
-  for reading in readings { @record(crew, reading, is_numbered: serial is not none) }
+  for reading in readings {
+    @record(crew, instrument, reading, is_numbered: serial is not none)
+  }
+
   if serial is some(given) { @serials.put(crew, given) }
 }
 

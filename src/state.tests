@@ -28,49 +28,73 @@ test "the store refuses a count that skips, goes back or is forgotten" {
 
 test "the very same figures are a new measurement only if they're numbered" {
   var state = State {}
-  state.record_all("asha", [north], 1)
-  state.record_all("asha", [north], none)
-  expect state.record_all("asha", [north], each(1, 3)) fails WrongSerial { last: 1 }
+  state.record_all("asha", "asha", [north], 1)
+  state.record_all("asha", "asha", [north], none)
+  expect state.record_all("asha", "asha", [north], each(1, 3)) fails WrongSerial { last: 1 }
   expect state.all_lines() == [Measured { crew: "asha", latest: north }]
 
-  state.record_all("asha", [north], 2)
+  state.record_all("asha", "asha", [north], 2)
   expect state.all_lines() == [Measured { crew: "asha", latest: north, previous: north }]
 }
 
 test "a numbered book may repeat a row, or have none" {
   var state = State {}
-  state.record_all("asha", [], 1)
-  state.record_all("asha", [north, north], 2)
+  state.record_all("asha", "asha", [], 1)
+  state.record_all("asha", "asha", [north, north], 2)
   expect state.all_lines() == [Measured { crew: "asha", latest: north, previous: north }]
 }
 
 test "the count doesn't start again after the highest serial" {
   var state = State {}
   state.serials.put("asha", 999_999_998)
-  state.record_all("asha", [north], 999_999_999)
-  expect state.record_all("asha", [north], each(1, 999_999_999)) fails WrongSerial {
+  state.record_all("asha", "asha", [north], 999_999_999)
+  expect state.record_all("asha", "asha", [north], each(1, 999_999_999)) fails WrongSerial {
     last: 999_999_999,
   }
 }
 
 test "a line that was dropped has no previous reading to confirm it" {
   var state = State {}
-  state.record("asha", north)
-  state.record("bala", north)
-  expect state.all_lines() == [Measured { crew: "bala", latest: north, previous: north }]
+  state.record("asha", "asha", north)
+  state.record("bala", "bala", north)
+  expect state.all_lines()
+    == [Measured { crew: "bala", latest: north, previous: north, previous_with: "asha" }]
 
   state.drop_line((1, 2))
-  state.record("asha", north)
+  state.record("asha", "asha", north)
   expect state.all_lines() == [Measured { crew: "asha", latest: north }]
 }
 
 test "a survey has the lines in the order of their stones, however they came" {
   var state = State {}
   for (from, to) in [(999_999_999, 256), (10, 9), (2, 10), (256, 2), (1, 999_999_999)] {
-    state.record("crew-{from}", Reading { ..north, from, to })
+    state.record("crew-{from}", "crew-{from}", Reading { ..north, from, to })
   }
 
   now = Survey(state, 2_000)
   expect now.lines.map(measured => measured.latest.from) == [1, 2, 256, 10, 999_999_999]
   for measured in now.lines { expect now.crew_of(measured.latest.ends()) == measured.crew }
+}
+
+test "the very same figures are a retry only with the same instrument" {
+  var state = State {}
+  for _ in 0..2 { state.record("asha", "tape", north) }
+
+  expect state.all_lines() == [Measured { crew: "asha", latest: north, latest_with: "tape" }]
+
+  state.record("asha", "asha", north)
+  expect state.all_lines()
+    == [Measured { crew: "asha", latest: north, previous: north, previous_with: "tape" }]
+}
+
+test "a reading from before instruments belongs to its crew's, even after it's replaced" {
+  older = Measured { crew: "asha", latest: north, previous: north }
+  expect older.instrument() == "asha" and older.previous_instrument() == "asha"
+
+  var state = State {}
+  state.lines.put((1, 2), older)
+  instrument = each("bala", "asha", "tape")
+  state.record("bala", instrument, north)
+  kept = state.all_lines()[0]
+  expect kept.instrument() == instrument and kept.previous_instrument() == "asha"
 }

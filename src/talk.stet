@@ -9,7 +9,7 @@ import server/saved_state
 import server/slots
 import ./access { Caller }
 import ./line { Ratio }
-import ./protocol { Order, Query, Request }
+import ./protocol { Order, Query, Request, Tags }
 import ./reading { Reading }
 import ./rejection { BadRow, Rejection, WrongSerial }
 import ./replies
@@ -82,9 +82,13 @@ fn respond(
   // A write is only acknowledged once it has been saved.
   claim if succeeds and request is not :query(_) { save returned _ }
 
-  // Readings are counted under their sender's name, with the serial that their request had.
-  claim before State.record_all(_, crew, _, given) {
-    crew == caller.name and request is :line(_, sent) | :book(_, sent) and given == sent
+  // Readings are counted under their sender's name, with the serial that their request had. They
+  // belong to the instrument that it named, or else to the one that's named after their sender.
+  claim before State.record_all(_, crew, instrument, _, serial) {
+    crew == caller.name
+      and request is :line(_, sent) | :book(_, sent)
+      and serial == sent.serial
+      and instrument == (sent.instrument else caller.name)
   }
 
   // Only the supervisor's order to drop a line takes it away.
@@ -97,15 +101,14 @@ fn respond(
   claim before State.drop_field { caller.is_supervisor() }
 
   match request {
-    :line(reading, serial) => {
-      save(state => state.record_all(caller.name, [reading], serial))
+    :line(reading, tags) => {
+      save_readings(caller, [reading], tags)
       in_turn(caller, state => {
         report(Survey(state, ratio), survey => replies.verdict(survey, reading.ends()))
       })
     }
-    :book(row_count, serial) => {
-      readings = read_book(edit connection, row_count)
-      save(state => state.record_all(caller.name, readings, serial))
+    :book(row_count, tags) => {
+      save_readings(caller, read_book(edit connection, row_count), tags)
       in_turn(caller, state => report(Survey(state, ratio), replies.book_verdict))
     }
     :order(order) => {
@@ -129,6 +132,12 @@ fn read_book(edit connection: listener.Connection, row_count: Size) -> List<Read
 
   if first_bad is some(bad) { fail bad }
   readings
+}
+
+fn save_readings(caller: Caller, readings: [Reading], tags: Tags) {
+  save(
+    state => state.record_all(caller.name, tags.instrument else caller.name, readings, tags.serial)
+  )
 }
 
 fn carry_out(edit state: State, order: Order) {

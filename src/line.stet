@@ -1,6 +1,7 @@
 // A reading as the arithmetic sees it, and the tolerance that it's held to.
+import ./correction { Corrected }
 import ./geometry { Offset }
-import ./reading { Ends, Reading, Stone }
+import ./reading { Ends, Stone }
 
 // What a line may be off by however short it is, for setting up over a stone.
 const base_allowance_mm = 10
@@ -29,7 +30,7 @@ pub data Line { ends: Ends, walk: Walk, is_confirmed: Bool = false }
 
 pub spec fn Line.ends_at(self, stone: Stone) -> Bool { stone == @ends.0 or stone == @ends.1 }
 
-pub fn of(latest: Reading, ratio: Ratio, previous: Reading? = none) -> Line {
+pub fn of(latest: Corrected, ratio: Ratio, previous: Corrected? = none) -> Line {
   // Only the latest reading counts. All that the previous one can do is to confirm it.
   claim result.ends == (min(latest.from, latest.to), max(latest.from, latest.to))
   claim result.walk == walk_of(latest, ratio)
@@ -42,7 +43,7 @@ pub fn of(latest: Reading, ratio: Ratio, previous: Reading? = none) -> Line {
 }
 
 // Whether two readings differ by no more than their two allowances.
-spec fn agree(a: Reading, b: Reading, ratio: Ratio) -> Bool {
+spec fn agree(a: Corrected, b: Corrected, ratio: Ratio) -> Bool {
   (first, second) = (walk_of(a, ratio), walk_of(b, ratio))
   limit = first.allowance + second.allowance
   -limit <= first.offset.north - second.offset.north <= limit
@@ -50,7 +51,7 @@ spec fn agree(a: Reading, b: Reading, ratio: Ratio) -> Bool {
 }
 
 // The walk from the reading's lower stone to its higher one.
-pub fn walk_of(reading: Reading, ratio: Ratio) -> Walk {
+pub fn walk_of(reading: Corrected, ratio: Ratio) -> Walk {
   claim result.allowance == 10 + reading.distance.units / ratio
 
   length = reading.distance.units

@@ -1,12 +1,14 @@
 // What's saved, which is only what people have sent. All else is worked out from it when needed.
 import server/saved_state
 import server/store
+import ./correction { Correction, no_correction }
 import ./field { Field }
 import ./reading { Ends, Reading, Serial }
 import ./rejection { Rejection, WrongSerial }
 
 const max_lines = 50_000
 const max_fields = 20_000
+const max_corrections = 1_000
 
 // Only the latest reading is used, and `crew` sent it. The one before may confirm it.
 pub data Measured {
@@ -36,6 +38,7 @@ pub type State {
   lines: store.Table<Ends, Measured> = store.Table(max_rows: max_lines),
   fields: store.Table<Text, Field> = store.Table(max_rows: max_fields),
   serials: store.Table<Text, Serial> = store.Table(),  // the last that was saved for each name
+  corrections: store.Table<Text, Correction> = store.Table(max_rows: max_corrections),
 }
 
 pub State is store.Tables
@@ -88,7 +91,7 @@ pub fn State.record(
     other == reading.ends() or @lines.get(other) == (old @lines).get(other)
   }
 
-  claim identical(@fields, old @fields) and identical(@serials, old @serials)
+  claim identical(self, State { ..old self, lines: @lines })
   claim if fails { identical(self, old self) }
 
   ends = reading.ends()
@@ -160,7 +163,7 @@ pub fn State.record_all(
     readings.any(reading => reading.ends() == other) or @lines.get(other) == (old @lines).get(other)
   }
 
-  claim identical(@fields, old @fields)
+  claim identical(self, State { ..old self, lines: @lines, serials: @serials })
 
   // The store's rule holds even of a book that stops partway.
   claim every ends: Ends {
@@ -186,7 +189,7 @@ pub fn State.drop_line(edit self, ends: Ends) {
     other == ends or @lines.get(other) == (old @lines).get(other)
   }
 
-  claim identical(@fields, old @fields) and identical(@serials, old @serials)
+  claim identical(self, State { ..old self, lines: @lines })
 
   if not @lines.has(ends) { fail Rejection.missing }
   @lines.remove(ends)
@@ -215,7 +218,7 @@ pub fn State.put_field(edit self, name: Str, take field: Field) {
     other == name or @fields.get(other) == (old @fields).get(other)
   }
 
-  claim identical(@lines, old @lines) and identical(@serials, old @serials)
+  claim identical(self, State { ..old self, fields: @fields })
 
   if @fields.size() >= max_fields and not @fields.has(name) { fail Rejection.full }
   @fields.put(name, field)
@@ -229,7 +232,7 @@ pub fn State.drop_field(edit self, name: Str) {
     other == name or @fields.get(other) == (old @fields).get(other)
   }
 
-  claim identical(@lines, old @lines) and identical(@serials, old @serials)
+  claim identical(self, State { ..old self, fields: @fields })
 
   if not @fields.has(name) { fail Rejection.missing }
   @fields.remove(name)
@@ -238,3 +241,43 @@ pub fn State.drop_field(edit self, name: Str) {
 pub fn State.field(self, name: Str) -> Field { @fields.get(name) else fail Rejection.missing }
 
 pub fn State.all_fields(self) -> List<(Text, Field)> { @fields.all().to_list() }
+
+// Replaces the instrument's correction. One that would change no reading just removes it.
+pub fn State.correct(edit self, instrument: Str, correction: Correction) {
+  // Only a new correction needs room.
+  claim succeeds
+    == (correction == no_correction
+      or (old @corrections).has(instrument)
+      or (old @corrections).size() < max_corrections)
+  claim if fails { identical(self, old self) }
+  claim if succeeds {
+    @corrections.get(instrument)
+      == if correction == no_correction { none } else { some(correction) }
+  }
+
+  // No other instrument is touched, and nor is any reading.
+  claim every other: Text {
+    other == instrument or @corrections.get(other) == (old @corrections).get(other)
+  }
+
+  claim identical(self, State { ..old self, corrections: @corrections })
+
+  if correction == no_correction {
+    @corrections.remove(instrument)
+    return
+  }
+
+  if @corrections.size() >= max_corrections and not @corrections.has(instrument) {
+    fail Rejection.full
+  }
+
+  @corrections.put(instrument, correction)
+}
+
+pub fn State.all_corrections(self) -> Map<Text, Correction> {
+  claim every instrument: Text { result.get(instrument) == @correction(instrument) }
+
+  Map.of_pairs(@corrections.all().to_list())
+}
+
+pub spec fn State.correction(self, instrument: Str) -> Correction? { @corrections.row(instrument) }

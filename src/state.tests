@@ -98,3 +98,40 @@ test "a reading from before instruments belongs to its crew's, even after it's r
   kept = state.all_lines()[0]
   expect kept.instrument() == instrument and kept.previous_instrument() == "asha"
 }
+
+const short_tape = Correction { turn: 0, scale: 1.1 }
+
+test "there's room for 1,000 corrections, and replacing or removing one needs none" {
+  var state = State {}
+  for number in 0..1_000 { state.correct("tape-{number}", short_tape) }
+
+  expect state.correct("another", short_tape) fails :full
+  state.correct("another", no_correction)
+  state.correct("tape-7", Correction { turn: 1, scale: 1 })
+  expect state.all_corrections().get("tape-7") == Correction { turn: 1, scale: 1 }
+
+  state.correct("tape-7", no_correction)
+  state.correct("another", short_tape)
+  expect state.all_corrections().size == 1_000 and not state.all_corrections().has("tape-7")
+}
+
+test "a survey corrects an instrument's past and future readings, and no others" {
+  var state = State {}
+  state.record("asha", "tape", north)
+  for _ in 0..2 { state.correct("tape", short_tape) }
+
+  state.record("bala", "tape", Reading { ..north, from: 3 })
+  state.record("tape", "chain", Reading { ..north, from: 4 })
+  expect Survey(state, 2_000).screen().accepted().map(line => line.walk.offset.north)
+    == [-110_000, -110_000, -100_000]
+  expect state.all_lines().all(measured => measured.latest.distance == 100)
+}
+
+test "each of a line's two readings takes its own correction before they're compared" {
+  var state = State {}
+  state.record("asha", "tape", north)
+  state.record("asha", "asha", Reading { ..north, distance: 110 })
+  corrected = each("tape", "asha", "chain")
+  state.correct(corrected, short_tape)
+  expect Survey(state, 2_000).screen().accepted()[0].is_confirmed == (corrected == "tape")
+}

@@ -1,7 +1,8 @@
 // The survey at one moment. Each reply is worked out from just one of these.
 import ./adjustment
+import ./correction { Correction, no_correction }
 import ./field { Field }
-import ./line { Ratio, walk_of }
+import ./line { Line, Ratio, Walk, walk_of }
 import ./loops { Leg }
 import ./plan { Plan, has_no_bad_loop }
 import ./reading { Ends }
@@ -9,8 +10,11 @@ import ./screening { Screening, Suspect }
 import ./state { Measured, State }
 
 // The lines are in the order of their ends, so none comes twice.
-pub type Survey { pub readonly lines: List<Measured>, ratio: Ratio }
-  where every at in 1..lines.size { lines[at - 1].latest.ends() < lines[at].latest.ends() }
+pub type Survey {
+  pub readonly lines: List<Measured>,
+  pub readonly corrections: Map<Text, Correction>,
+  ratio: Ratio,
+} where every at in 1..lines.size { lines[at - 1].latest.ends() < lines[at].latest.ends() }
 
 pub fn Survey.new(state: State, ratio: Ratio) -> Survey {
   // It has all of the saved lines, and no others.
@@ -22,27 +26,47 @@ pub fn Survey.new(state: State, ratio: Ratio) -> Survey {
     any ends: Ends { state.line(ends) == measured }
   }
 
+  // Its corrections are those of the same moment.
+  claim every instrument: Text {
+    result.corrections.get(instrument) == state.correction(instrument)
+  }
+
   claim result.ratio == ratio
 
-  Survey { lines: state.all_lines(), ratio }
+  Survey { lines: state.all_lines(), corrections: state.all_corrections(), ratio }
+}
+
+pub fn Survey.correction_of(self, instrument: Str) -> Correction {
+  @corrections.get(instrument) else no_correction
+}
+
+// The walk that a line's latest reading stands for.
+spec fn Survey.corrected_walk(self, measured: Measured) -> Walk {
+  walk_of(@correction_of(measured.instrument()).apply(measured.latest), @ratio)
+}
+
+// Each of a line's two readings takes its own instrument's correction.
+fn Survey.line_of(self, measured: Measured) -> Line {
+  claim result.ends == measured.latest.ends() and result.walk == @corrected_walk(measured)
+
+  latest = @correction_of(measured.instrument()).apply(measured.latest)
+  previous =
+    measured.previous.map(earlier => @correction_of(measured.previous_instrument()).apply(earlier))
+  line.of(latest, @ratio, previous)
 }
 
 pub fn Survey.screen(self) -> Screening {
   claim result.lines().size == @lines.size
-  claim every at, measured in @lines {
-    result.lines()[at] == line.of(measured.latest, @ratio, measured.previous)
-  }
+  claim every at, measured in @lines { result.lines()[at] == @line_of(measured) }
 
-  screening.screen(@lines.map(measured => line.of(measured.latest, @ratio, measured.previous)))
+  screening.screen(@lines.map(measured => @line_of(measured)))
 }
 
 // The list of lines to measure again.
 pub fn Survey.suspects(self) -> List<Suspect> {
   // Only saved lines are listed.
   claim every suspect in result {
-    any measured in @lines {
-      suspect.line == line.of(measured.latest, @ratio, measured.previous)
-    }
+    any measured in @lines { suspect.line == @line_of(measured) }
   }
 
   // No crew is sent back to a line that isn't on a bad loop of saved lines.
@@ -56,10 +80,10 @@ spec fn is_listed(suspects: [Suspect], ends: Ends) -> Bool {
 }
 
 pub fn Survey.plan(self) -> Plan {
-  // Each line on the plan is the latest reading of a saved line.
+  // Each line on the plan is the latest reading of a saved line, with its instrument's correction.
   claim every ends, walk in result.walks {
     any measured in @lines {
-      measured.latest.ends() == ends and walk_of(measured.latest, @ratio) == walk
+      measured.latest.ends() == ends and @corrected_walk(measured) == walk
     }
   }
 
@@ -97,7 +121,7 @@ pub fn Survey.crew_of(self, ends: Ends) -> Str {
 
 spec fn Survey.has_leg(self, leg: Leg) -> Bool {
   any measured in @lines {
-    measured.latest.ends() == leg.line.ends and walk_of(measured.latest, @ratio) == leg.line.walk
+    measured.latest.ends() == leg.line.ends and @corrected_walk(measured) == leg.line.walk
   }
 }
 

@@ -552,6 +552,69 @@ test "a line shows its instrument only if that isn't named after its crew" {
   })
 }
 
+// The middle line is 10% short and a degree off, so it's listed unless "tape" has this correction.
+const mend_tape = "CORRECT tape -1 1.1"
+
+fn measure_with_bad_tape() {
+  name_fields()
+  measure_outer_lines()
+  expect send("bala", "LINE 2 5 90.909 1 with=tape") == "OK suspect remeasure=1"
+}
+
+test "a correction leaves the readings alone, and no trace once it's removed" {
+  with_server(() => {
+    measure_with_bad_tape()
+    queries: List<Str> = ["LINES", "REMEASURE", "STONES", "AREAS", "SIDES west", "CORNERS west"]
+    before = queries.map(query => send("asha", query))
+    expect send("supervisor", mend_tape) == "OK"
+    expect rows_of("AREAS") == ["east closed 10000.00", "west closed 10000.00"]
+    expect send("asha", "LINES") == before[0]
+
+    // A retry is still told by the figures that were sent.
+    expect send("bala", "LINE 2 5 90.909 1 with=tape") == "OK closed remeasure=0"
+    expect send("supervisor", "CORRECT tape -0.0 1.000") == "OK"
+    restart()
+    expect queries.map(query => send("asha", query)) == before
+  })
+}
+
+test "whatever fails, an acknowledged correction is kept, and none is half saved" {
+  with_server(() => {
+    measure_with_bad_tape()
+    uncorrected = send("asha", "REMEASURE")
+    reply = simulate(() => send("supervisor", mend_tape))
+
+    restart()
+    list = send("asha", "REMEASURE")
+    expect list == "OK 0" or (list == uncorrected and reply != "OK")
+  })
+}
+
+test "a reply that races with corrections shows those of one moment" {
+  with_server(() => {
+    measure_with_bad_tape()
+    orders: List<Str> = [mend_tape, "CORRECT tape 0 1"]
+    moments = orders.map(order => {
+      expect send("supervisor", order) == "OK"
+      send("asha", "STONES")
+    })
+
+    sign_in("second", "supervisor")
+    requests: List<(Str, Str)> = [
+      ("supervisor", orders[0]),
+      ("second", orders[1]),
+      ("asha", "STONES"),
+      ("bala", "STONES"),
+    ]
+    replies = simulate(
+      only: [],
+      () => tasks.map(requests, ((connection, request)) => send(connection, request)),
+    )
+    expect replies[0] == "OK" and replies[1] == "OK" and moments[0] != moments[1]
+    expect moments.has(replies[2]) and moments.has(replies[3])
+  })
+}
+
 // ## The server against a plain model
 // The model calls none of the server's code. Its lines all run due north or east, so it needs no
 // trigonometry either.

@@ -1,5 +1,6 @@
 // Reads requests, which README.md describes.
 import ./access
+import ./correction { Correction, Factor, Scale, Turn }
 import ./field { Field }
 import ./reading { Bearing, Degrees, Distance, Ends, Metres, Reading, Serial, Stone }
 import ./rejection { Rejection }
@@ -17,7 +18,11 @@ pub type Request =
 pub data Tags { serial: Serial? = none, instrument: Text? = none }
 
 // A change that only the supervisor may make.
-pub type Order = put_field(name: Text, field: Field) | drop_field(name: Text) | drop_line(Ends)
+pub type Order =
+  | put_field(name: Text, field: Field)
+  | drop_field(name: Text)
+  | drop_line(Ends)
+  | correct(instrument: Text, correction: Correction)
 
 pub type Query = lines | remeasure | stones | areas | sides(name: Text) | corners(name: Text)
 
@@ -44,6 +49,7 @@ pub fn parse(line: [u8]) -> Request {
     }
     "FIELD" => :order(parse_field(args))
     "DROP" => :order(parse_drop(args))
+    "CORRECT" => :order(parse_correct(args))
     "LINES" => without_args(args, :lines)
     "REMEASURE" => without_args(args, :remeasure)
     "STONES" => without_args(args, :stones)
@@ -118,6 +124,14 @@ fn parse_drop(args: [Str]) -> Order {
   }
 }
 
+fn parse_correct(args: [Str]) -> Order {
+  [name, angle, factor] = args else fail Rejection.args
+  instrument = parse_name(name)
+  turn = parse_turn(angle) else fail Rejection.turn
+  scale = parse_scale(factor) else fail Rejection.scale
+  :correct(instrument, Correction { turn, scale })
+}
+
 fn parse_reading(words: [Str]) -> Reading {
   [first, second, length, direction] = words else fail Rejection.args
   from = parse_stone(first)
@@ -152,6 +166,16 @@ fn parse_bearing(word: Str) -> Bearing? {
     }
     else => none
   }
+}
+
+fn parse_turn(word: Str) -> Turn? {
+  if not is_plain_number(word.trim_prefix("-")) { return none }
+  Turn.of(try Degrees.read(word))
+}
+
+fn parse_scale(word: Str) -> Scale? {
+  if not is_plain_number(word) { return none }
+  Scale.of(try Factor.read(word))
 }
 
 fn number_below(limit: Int, word: Str) -> Int? {

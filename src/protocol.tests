@@ -103,7 +103,28 @@ test "a field can have 200 corners" {
   expect parse("FIELD a {stones} 201") fails :corners
 }
 
+test "a correction has an instrument, a turn and a scale" {
+  (angle, turn): (Str, Turn) =
+    each(("-90", -90), ("90.000000", 90), ("-.000001", -0.000001), ("-0", 0))
+  (factor, scale): (Str, Scale) = each(("0.9", 0.9), ("1.1", 1.1), ("0.976563", 0.976563))
+  expect parse("CORRECT ts2 {angle} {factor}")
+    == :order(:correct("ts2", Correction { turn, scale }))
+  expect parse(each("CORRECT", "CORRECT ts2 1", "CORRECT ts2 0 1 serial=1")) fails :args
+  expect parse("CORRECT {"a".repeat(65)} 0 1") fails :name
+}
+
+test "a bad turn is refused, before a bad scale" {
+  word = each("90.000001", "-90.000001", "0.0000001", "+1", "--1", "-", ".", "1e1", "0:30:00", "x")
+  expect parse("CORRECT ts2 {word} {each("1", "2")}") fails :turn
+}
+
+test "a bad scale is refused" {
+  word = each("0.899999", "1.100001", "1.0000001", "-1", "+1", "1e0", ".", "x")
+  expect parse("CORRECT ts2 0 {word}") fails :scale
+}
+
 test "no request makes the parser panic" (words: List<Text>, bytes: List<u8>) {
   _ = parse(bytes) catch _ {}
   _ = parse("LINE 1 2 {words.join(" ")}") catch _ {}
+  _ = parse("CORRECT a {words.join(" ")}") catch _ {}
 }

@@ -4,15 +4,17 @@ pub type Rejection =
   | token     // The first request wasn't HELLO with a valid token.
   | busy      // The server can't take this now, but may later.
   | denied    // Only the supervisor may do that.
-  | args      // It has the wrong number of arguments, or a book has too many rows.
+  | args      // It has the wrong number of arguments or a bad `with=`, or a book is too long.
   | stone     // A stone's number is malformed or out of range, or is given twice.
   | distance  // The distance is malformed or out of range.
   | bearing   // The bearing is malformed or out of range.
-  | name      // The field's name is too long, or has a character that can't be printed.
+  | name      // A name is too long, or has a character that can't be printed.
   | corners   // The field has too few corners, or too many.
+  | turn      // The correction's turn is malformed or out of range.
+  | scale     // The correction's scale is malformed or out of range.
   | missing   // There's no such line or field.
   | open      // The field's boundary hasn't closed.
-  | full      // The survey has as many lines or fields as it can hold.
+  | full      // The survey has as many lines, fields or corrections as it can hold.
 
 // A row of a book, counting from 1, that couldn't be read.
 pub data BadRow { row: Int, reason: Rejection }

@@ -100,6 +100,14 @@ fn respond(
   claim before State.put_field { caller.is_supervisor() }
   claim before State.drop_field { caller.is_supervisor() }
 
+  // Only the supervisor's order changes a correction, and to just what it says.
+  claim before State.correct(_, instrument, correction) {
+    caller.is_supervisor()
+      and request is :order(:correct(named, given))
+      and named == instrument
+      and given == correction
+  }
+
   match request {
     :line(reading, tags) => {
       save_readings(caller, [reading], tags)
@@ -145,6 +153,7 @@ fn carry_out(edit state: State, order: Order) {
     :put_field(name, field) => state.put_field(name, field)
     :drop_field(name) => state.drop_field(name)
     :drop_line(ends) => state.drop_line(ends)
+    :correct(instrument, correction) => state.correct(instrument, correction)
   }
 }
 

@@ -564,7 +564,9 @@ fn measure_with_bad_tape() {
 test "a correction leaves the readings alone, and no trace once it's removed" {
   with_server(() => {
     measure_with_bad_tape()
-    queries: List<Str> = ["LINES", "REMEASURE", "STONES", "AREAS", "SIDES west", "CORNERS west"]
+    queries: List<Str> = [
+      "LINES", "REMEASURE", "STONES", "AREAS", "SIDES west", "CORNERS west", "INSTRUMENTS",
+    ]
     before = queries.map(query => send("asha", query))
     expect send("supervisor", mend_tape) == "OK"
     expect rows_of("AREAS") == ["east closed 10000.00", "west closed 10000.00"]
@@ -612,6 +614,46 @@ test "a reply that races with corrections shows those of one moment" {
     )
     expect replies[0] == "OK" and replies[1] == "OK" and moments[0] != moments[1]
     expect moments.has(replies[2]) and moments.has(replies[3])
+  })
+}
+
+test "an instrument has a row while it has a correction, or some line's latest reading" {
+  with_server(() => {
+    measure_with_bad_tape()
+    expect rows_of("INSTRUMENTS") == [
+      "asha lines=6 listed=0 turn=0.000000 scale=1.000000",
+      "tape lines=1 listed=1 turn=0.000000 scale=1.000000",
+    ]
+
+    expect send("asha", "LINE 2 5 100 0") == "OK closed remeasure=0"
+    expect rows_of("INSTRUMENTS") == ["asha lines=7 listed=0 turn=0.000000 scale=1.000000"]
+    expect send("supervisor", "CORRECT tape -0 0.9") == "OK"
+    expect rows_of("INSTRUMENTS")[1] == "tape lines=0 listed=0 turn=0.000000 scale=0.900000"
+    expect send("supervisor", "CORRECT tape 0 1") == "OK"
+    expect rows_of("INSTRUMENTS").size == 1
+    expect send("asha", "INSTRUMENTS tape") == "ERR args"
+  })
+}
+
+test "instruments are in the same order as fields" {
+  with_server(() => {
+    for at, name in ["b", "फीता", "a/1", "10", "ab", "B", "9", "a", "é"] {
+      expect send("supervisor", "FIELD {name} 1 2 3") == "OK"
+      request = if at % 2 == 0 { "CORRECT {name} 1 1" } else { "LINE 1 {at + 1} 9 0 with={name}" }
+      expect send("supervisor", request).starts_with("OK")
+    }
+
+    expect rows_of("INSTRUMENTS").map(row => "{row.cut(' ').0} open") == rows_of("AREAS")
+  })
+}
+
+test "a correction can come before its readings, and take a line past 10,000 m" {
+  with_server(() => {
+    expect send("supervisor", "CORRECT tape 90 1.1") == "OK"
+    expect rows_of("INSTRUMENTS") == ["tape lines=0 listed=0 turn=90.000000 scale=1.100000"]
+    expect send("asha", "BOOK 2 serial=1 with=tape\n1 2 10000 270\n2 3 0.015 0") == "OK remeasure=0"
+    expect rows_of("STONES")
+      == ["1 0.000 0.000 origin=1", "2 11000.000 0.000 origin=1", "3 11000.000 0.017 origin=1"]
   })
 }
 

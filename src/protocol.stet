@@ -24,7 +24,14 @@ pub type Order =
   | drop_line(Ends)
   | correct(instrument: Text, correction: Correction)
 
-pub type Query = lines | remeasure | stones | areas | sides(name: Text) | corners(name: Text)
+pub type Query =
+  | lines
+  | remeasure
+  | stones
+  | areas
+  | sides(name: Text)
+  | corners(name: Text)
+  | instruments
 
 // Returns the token in a connection's first request.
 pub fn parse_hello(line: [u8]) -> Text {
@@ -56,6 +63,7 @@ pub fn parse(line: [u8]) -> Request {
     "AREAS" => without_args(args, :areas)
     "SIDES" => :query(:sides(only_name(args)))
     "CORNERS" => :query(:corners(only_name(args)))
+    "INSTRUMENTS" => without_args(args, :instruments)
     else => fail Rejection.unknown
   }
 }

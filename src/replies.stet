@@ -1,6 +1,8 @@
 // The text of the replies.
+import ./correction { Correction }
 import ./field { Field }
 import ./geometry { Offset }
+import ./instruments
 import ./plan { Plan }
 import ./reading { Ends, Metres }
 import ./rejection { Rejection }
@@ -115,4 +117,14 @@ pub fn corners(survey: Survey, field: Field) -> Text {
   listing(
     List.filled_by(positions.size, at => "{field.stones[at]} {coordinates(positions[at])}{mark}")
   )
+}
+
+fn turn_and_scale(correction: Correction) -> Text {
+  "turn={correction.turn} scale={correction.scale}"
+}
+
+pub fn all_instruments(survey: Survey) -> Text {
+  listing(instruments.usage(survey).map(((name, counts)) => {
+    "{name} lines={counts.lines} listed={counts.listed} {turn_and_scale(survey.correction_of(name))}"
+  }))
 }

@@ -175,6 +175,7 @@ fn answer(state: State, query: Query, ratio: Ratio) -> Text {
       field = state.field(name)
       report(now, survey => replies.corners(survey, field))
     }
+    :instruments => report(now, replies.all_instruments)
   }
 }
 

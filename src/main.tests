@@ -657,6 +657,81 @@ test "a correction can come before its readings, and take a line past 10,000 m" 
   })
 }
 
+// Three fields in a row. Bala's instrument makes their northern sides 2.4% long and a degree off:
+//     5 6 7 8
+//     1 2 3 4
+test "an instrument's error is found, corrected and put back" {
+  with_server(() => {
+    for field in ["a 1 2 6 5", "b 2 3 7 6", "c 3 4 8 7"] {
+      expect send("supervisor", "FIELD {field}") == "OK"
+    }
+
+    southern: List<Str> = ["1 2 100 90", "2 3 100 90", "3 4 100 90"]
+    expect send("asha", book(southern + ["1 5 100 0", "2 6 100 0", "3 7 100 0", "4 8 100 0"]))
+      == "OK remeasure=0"
+    expect send("bala", numbered_book(1, ["5 6 102.4 91", "7 6 102.4 271"])) == "OK remeasure=4"
+    expect send("bala", "SUGGEST bala") == "ERR unclear"
+
+    // With a third field, either instrument can be fitted to the other.
+    expect send("bala", "LINE 7 8 102.4 91 serial=2") == "OK suspect remeasure=8"
+    for_bala = "OK turn=-0.999933 scale=0.976566 fields=3 remeasure=0"
+    expect send("bala", "SUGGEST bala") == for_bala
+    expect send("bala", "SUGGEST asha") == "OK turn=0.999933 scale=1.023996 fields=3 remeasure=0"
+    expect rows_of("INSTRUMENTS") == [
+      "asha lines=7 listed=6 turn=0.000000 scale=1.000000",
+      "bala lines=3 listed=2 turn=0.000000 scale=1.000000",
+    ]
+
+    // A correction that's sent twice applies once.
+    for _ in 0..2 {
+      expect send("supervisor", "CORRECT bala -1 0.976563") == "OK"
+    }
+
+    expect send("asha", "REMEASURE") == "OK 0"
+    areas = "OK 3\na closed 10000.00\nb closed 10000.00\nc closed 10000.00"
+    expect send("asha", "AREAS") == areas
+    expect send("asha", "LINES").lines().has("7 6 102.400 271.000000 bala")
+    expect send("asha", "SUGGEST bala") == for_bala
+    expect send("asha", "SUGGEST asha") == "OK turn=0.000000 scale=1.000000 fields=3 remeasure=0"
+
+    // It outlasts a restart, and doesn't apply to the crew's other instrument.
+    restart()
+    expect send("asha", "AREAS") == areas
+    expect send("bala", "LINE 5 6 100 90 with=ts2 serial=3") == "OK closed remeasure=0"
+    expect send("asha", "LINES").lines().has("5 6 100.000 90.000000 bala with=ts2")
+    expect rows_of("INSTRUMENTS") == [
+      "asha lines=7 listed=0 turn=0.000000 scale=1.000000",
+      "bala lines=2 listed=0 turn=-1.000000 scale=0.976563",
+      "ts2 lines=1 listed=0 turn=0.000000 scale=1.000000",
+    ]
+
+    // That line's two readings agree once they're corrected.
+    expect send("asha", "LINE 1 5 110 0") == "OK suspect remeasure=3"
+    expect rows_of("REMEASURE")[2] == "5 6 bala among=3 miss=10.000 tolerance=0.245 confirmed"
+    expect send("asha", "LINE 1 5 100 0") == "OK closed remeasure=0"
+
+    // Removing the correction brings the error back.
+    expect send("supervisor", "CORRECT bala 0 1") == "OK"
+    expect rows_of("REMEASURE") == [
+      "2 3 asha among=3 miss=2.384 tolerance=0.241",
+      "3 7 asha among=3 miss=2.384 tolerance=0.241",
+      "6 7 bala among=3 miss=2.384 tolerance=0.241",
+    ]
+    expect rows_of("AREAS") == ["a closed 10000.00 provisional", "b open", "c open"]
+
+    // No refusal changes anything.
+    queries: List<Str> = ["LINES", "REMEASURE", "AREAS", "INSTRUMENTS"]
+    before = queries.map(rows_of)
+    expect send("asha", "CORRECT bala -1 1") == "ERR denied"
+    expect send("asha", "LINE 1 2 100 90 with=") == "ERR args"
+    expect send("supervisor", "CORRECT bala 90.000001 1") == "ERR turn"
+    expect send("supervisor", "CORRECT bala 0 0.899999") == "ERR scale"
+    expect send("supervisor", "CORRECT bala 1") == "ERR args"
+    expect send("asha", "SUGGEST nobody") == "ERR unclear"
+    expect queries.map(rows_of) == before
+  })
+}
+
 // ## The server against a plain model
 // The model calls none of the server's code. Its lines all run due north or east, so it needs no
 // trigonometry either.

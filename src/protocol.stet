@@ -32,6 +32,7 @@ pub type Query =
   | sides(name: Text)
   | corners(name: Text)
   | instruments
+  | suggest(instrument: Text)
 
 // Returns the token in a connection's first request.
 pub fn parse_hello(line: [u8]) -> Text {
@@ -64,6 +65,7 @@ pub fn parse(line: [u8]) -> Request {
     "SIDES" => :query(:sides(only_name(args)))
     "CORNERS" => :query(:corners(only_name(args)))
     "INSTRUMENTS" => without_args(args, :instruments)
+    "SUGGEST" => :query(:suggest(only_name(args)))
     else => fail Rejection.unknown
   }
 }

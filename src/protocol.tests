@@ -113,6 +113,12 @@ test "a correction has an instrument, a turn and a scale" {
   expect parse("CORRECT {"a".repeat(65)} 0 1") fails :name
 }
 
+test "a suggestion is for one instrument" {
+  expect parse("SUGGEST ts2") == :query(:suggest("ts2"))
+  expect parse(each("SUGGEST", "SUGGEST ts2 ts3")) fails :args
+  expect parse("SUGGEST {"a".repeat(65)}") fails :name
+}
+
 test "a bad turn is refused, before a bad scale" {
   word = each("90.000001", "-90.000001", "0.0000001", "+1", "--1", "-", ".", "1e1", "0:30:00", "x")
   expect parse("CORRECT ts2 {word} {each("1", "2")}") fails :turn

@@ -14,6 +14,7 @@ pub type Rejection =
   | scale     // The correction's scale is malformed or out of range.
   | missing   // There's no such line or field.
   | open      // The field's boundary hasn't closed.
+  | unclear   // Too few fields show an instrument's error, or it's too large to correct.
   | full      // The survey has as many lines, fields or corrections as it can hold.
 
 // A row of a book, counting from 1, that couldn't be read.

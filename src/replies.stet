@@ -7,6 +7,7 @@ import ./plan { Plan }
 import ./reading { Ends, Metres }
 import ./rejection { Rejection }
 import ./screening { Suspect }
+import ./suggestion
 import ./survey { Survey }
 
 fn listing(rows: [Text]) -> Text {
@@ -127,4 +128,10 @@ pub fn all_instruments(survey: Survey) -> Text {
   listing(instruments.usage(survey).map(((name, counts)) => {
     "{name} lines={counts.lines} listed={counts.listed} {turn_and_scale(survey.correction_of(name))}"
   }))
+}
+
+pub fn suggest(survey: Survey, fields: [(Text, Field)], instrument: Str) -> Text {
+  found = suggestion.suggest(survey, fields, instrument) else fail Rejection.unclear
+  list = survey.with_correction(instrument, found.correction).suspects()
+  "OK {turn_and_scale(found.correction)} fields={found.fields} remeasure={list.size}"
 }

@@ -13,7 +13,7 @@ import ./state { Measured, State }
 pub type Survey {
   pub readonly lines: List<Measured>,
   pub readonly corrections: Map<Text, Correction>,
-  ratio: Ratio,
+  pub readonly ratio: Ratio,
 } where every at in 1..lines.size { lines[at - 1].latest.ends() < lines[at].latest.ends() }
 
 pub fn Survey.new(state: State, ratio: Ratio) -> Survey {
@@ -38,6 +38,18 @@ pub fn Survey.new(state: State, ratio: Ratio) -> Survey {
 
 pub fn Survey.correction_of(self, instrument: Str) -> Correction {
   @corrections.get(instrument) else no_correction
+}
+
+// The survey as it would be if the instrument had this correction in place of its own.
+pub fn Survey.with_correction(self, instrument: Str, correction: Correction) -> Survey {
+  claim result.lines == @lines and result.ratio == @ratio
+  claim every name: Text {
+    result.correction_of(name) == if name == instrument { correction } else { @correction_of(name) }
+  }
+
+  var trial = copy self
+  trial.corrections[instrument] = correction
+  trial
 }
 
 // The walk that a line's latest reading stands for.

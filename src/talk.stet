@@ -176,6 +176,10 @@ fn answer(state: State, query: Query, ratio: Ratio) -> Text {
       report(now, survey => replies.corners(survey, field))
     }
     :instruments => report(now, replies.all_instruments)
+    :suggest(instrument) => {
+      fields = state.all_fields()
+      report(now, survey => replies.suggest(survey, fields, instrument))
+    }
   }
 }
 

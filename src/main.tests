@@ -767,17 +767,28 @@ table Numbering | step: Int {
   ahead         | 2
 }
 
+// One scale makes a gross length exact, and another makes an exact one close.
+table Setting | scale: Str | millionths: Int {
+  removed     | "1.000000" | 1_000_000
+  shrunk      | "0.909091" | 909_091
+  stretched   | "1.001105" | 1_001_105
+}
+
 type Crew = asha | bala
+type Instrument = asha | bala | tape
+data Sender { crew: Crew, named: Instrument? }
 data Shot { boundary: Boundary, length: Length, is_backward: Bool }
-data Kept { crew: Crew, latest: Shot, previous: Shot? }
+data Taken { shot: Shot, instrument: Instrument }
+data Kept { crew: Crew, latest: Taken, previous: Taken? }
 type Shots = List<Shot> where it.size <= 4
 
 type Action =
-  | line(Crew, Shot, Numbering?)
-  | book(Crew, Shots, Numbering?)
+  | line(Sender, Shot, Numbering?)
+  | book(Sender, Shots, Numbering?)
   | drop_line(Boundary)
   | name(Plot)
   | drop_field(Plot)
+  | correct(Instrument, Setting)
   | power_loss
 
 type Actions = List<Action> where it.size <= 10
@@ -786,6 +797,7 @@ data Model {
   lines: Map<Boundary, Kept> = Map(),
   plots: Set<Plot> = Set(),
   serials: Map<Crew, Int> = Map(),
+  settings: Map<Instrument, Setting> = Map(),
 }
 
 fn Shot.row(self) -> Text {
@@ -795,19 +807,44 @@ fn Shot.row(self) -> Text {
   "{stones} {@length.mm / 1_000}.{(@length.mm % 1_000).zero_pad(3)} {bearing}.000000"
 }
 
-fn Shot.allowance(self) -> Int { 10 + @length.mm / 2_000 }
-
-fn Kept.is_confirmed(self) -> Bool {
-  earlier = @previous else return false
-  (earlier.length.mm - @latest.length.mm).abs() <= earlier.allowance() + @latest.allowance()
+fn Kept.row(self) -> Text {
+  instrument = @latest.instrument.name
+  note = if instrument == @crew.name { "" } else { " with={instrument}" }
+  "{@latest.shot.row()} {@crew.name}{note}"
 }
 
-// Sends a request that has these shots, with any serial between its first line and its rows.
-fn Model.submit(edit self, crew: Crew, shots: [Shot], numbering: Numbering?, head: Str, rows: Str) {
+fn Model.setting(self, instrument: Instrument) -> Setting {
+  @settings.get(instrument) else :removed
+}
+
+fn Model.corrected_mm(self, taken: Taken) -> Int {
+  (taken.shot.length.mm * @setting(taken.instrument).millionths + 500_000) / 1_000_000
+}
+
+fn allowance(mm: Int) -> Int { 10 + mm / 2_000 }
+
+fn Model.is_confirmed(self, kept: Kept) -> Bool {
+  earlier = @corrected_mm(kept.previous else return false)
+  latest = @corrected_mm(kept.latest)
+  (earlier - latest).abs() <= allowance(earlier) + allowance(latest)
+}
+
+// Sends a request that has these shots, with any tags between its first line and its rows.
+fn Model.submit(
+  edit self,
+  sender: Sender,
+  shots: [Shot],
+  numbering: Numbering?,
+  head: Str,
+  rows: Str,
+) {
+  crew = sender.crew
+  instrument: Instrument = sender.named else if crew == :asha { :asha } else { :bala }
+  tag = if sender.named is some(named) { " with={named.name}" } else { "" }
   last = @serials.get(crew) else 0
   serial = numbering.map(kind => max(last + kind.step, 1))
   word = if serial is some(number) { " serial={number}" } else { "" }
-  reply = send(crew.name, "{head}{word}{rows}")
+  reply = send(crew.name, "{head}{word}{tag}{rows}")
   if serial is not none and serial != last + 1 {
     expect reply == "ERR serial last={last}"
     return
@@ -816,19 +853,19 @@ fn Model.submit(edit self, crew: Crew, shots: [Shot], numbering: Numbering?, hea
   expect reply.starts_with("OK ")
   if serial is some(number) { @serials[crew] = number }
   for shot in shots {
-    earlier = @lines.get(shot.boundary)
-    if serial is none and earlier?.crew == crew and earlier?.latest == shot { continue }
-    @lines[shot.boundary] = Kept { crew, latest: shot, previous: earlier?.latest }
+    (earlier, latest) = (@lines.get(shot.boundary), Taken { shot, instrument })
+    if serial is none and earlier?.crew == crew and earlier?.latest == latest { continue }
+    @lines[shot.boundary] = Kept { crew, latest, previous: earlier?.latest }
   }
 }
 
 // Takes the action on both the server and the model.
 fn Model.act(edit self, action: Action) {
   match action {
-    :line(crew, shot, numbering) => @submit(crew, [shot], numbering, "LINE {shot.row()}", "")
-    :book(crew, shots, numbering) => {
+    :line(sender, shot, numbering) => @submit(sender, [shot], numbering, "LINE {shot.row()}", "")
+    :book(sender, shots, numbering) => {
       rows = shots.map(shot => "\n{shot.row()}").join("")
-      @submit(crew, shots, numbering, "BOOK {shots.size}", rows)
+      @submit(sender, shots, numbering, "BOOK {shots.size}", rows)
     }
     :drop_line(boundary) => {
       expected = if @lines.swap_remove(boundary) is none { "ERR missing" } else { "OK" }
@@ -841,6 +878,10 @@ fn Model.act(edit self, action: Action) {
     :drop_field(plot) => {
       expected = if @plots.swap_remove(plot) { "OK" } else { "ERR missing" }
       expect send("supervisor", "DROP FIELD {plot.name}") == expected
+    }
+    :correct(instrument, setting) => {
+      expect send("supervisor", "CORRECT {instrument.name} 0 {setting.scale}") == "OK"
+      @settings[instrument] = setting
     }
     :power_loss => restart()
   }
@@ -874,27 +915,45 @@ fn place_of(rows: [Text], stone: Int) -> (Int, Int) {
   (numbers[1], numbers[2])
 }
 
-// Each line is kept as it was sent, and is either listed or agrees with the coordinates.
+// Each line is kept as it was sent, and is either listed or, once corrected, agrees with the
+// coordinates.
 fn Model.check_lines(self, list: [Text], stones: [Text]) {
   all_kept = Boundary.all.filter_map(boundary => @lines.get(boundary))
-  expect rows_of("LINES") == all_kept.map(kept => "{kept.latest.row()} {kept.crew.name}")
+  expect rows_of("LINES") == all_kept.map(kept => kept.row())
 
   var listed = 0
   for kept in all_kept {
-    (boundary, mm) = (kept.latest.boundary, kept.latest.length.mm)
+    (boundary, mm) = (kept.latest.shot.boundary, @corrected_mm(kept.latest))
     if row_for(list, "{boundary.low} {boundary.high} {kept.crew.name}") is some(row) {
-      expect row.ends_with(" confirmed") == kept.is_confirmed()
+      expect row.ends_with(" confirmed") == @is_confirmed(kept)
       listed += 1
       continue
     }
 
     (from, to) = (place_of(stones, boundary.low), place_of(stones, boundary.high))
     (north, east) = if boundary.is_north { (mm, 0) } else { (0, mm) }
-    expect max((to.0 - from.0 - north).abs(), (to.1 - from.1 - east).abs())
-      <= kept.latest.allowance()
+    expect max((to.0 - from.0 - north).abs(), (to.1 - from.1 - east).abs()) <= allowance(mm)
   }
 
   expect listed == list.size
+}
+
+// Each instrument's counts agree with the lines and the list.
+fn Model.check_instruments(self, list: [Text]) {
+  var expected = List<Text>()
+  for instrument in Instrument.all {
+    own = @lines.values()
+      .filter(kept => kept.latest.instrument == instrument)
+      .map(kept => kept.latest.shot.boundary)
+    setting = @setting(instrument)
+    if own.is_empty() and setting == :removed { continue }
+    listed = own.count(boundary => row_for(list, "{boundary.low} {boundary.high}") is not none)
+    expected.push(
+      "{instrument.name} lines={own.size} listed={listed} turn=0.000000 scale={setting.scale}"
+    )
+  }
+
+  expect rows_of("INSTRUMENTS") == expected
 }
 
 // A field's sides agree with the list, its corners with the stones, and its area with its corners.
@@ -934,7 +993,13 @@ test "the replies agree with a plain model, and with each other" (actions: Actio
   // It starts with every field closed, which random actions would seldom reach.
   var opening = Plot.all.map(plot => Action.name(plot))
   for boundary in Boundary.all {
-    opening.push(:line(:asha, Shot { boundary, length: :exact, is_backward: false }, none))
+    opening.push(
+      :line(
+        Sender { crew: :asha, named: none },
+        Shot { boundary, length: :exact, is_backward: false },
+        none,
+      )
+    )
   }
 
   with_server(() => {
@@ -946,6 +1011,7 @@ test "the replies agree with a plain model, and with each other" (actions: Actio
       list = rows_of("REMEASURE")
       (stones, areas) = (figures_of("STONES", list), figures_of("AREAS", list))
       model.check_lines(list, stones)
+      model.check_instruments(list)
       expect areas.size == model.plots.size
       for plot in model.plots { model.check_field(plot, list, stones, areas) }
     }

@@ -4,13 +4,16 @@ import math
 import os
 import random
 import socket
+import statistics
 import subprocess
 import sys
 import time
 from concurrent.futures import ThreadPoolExecutor
 from contextlib import contextmanager
+from decimal import ROUND_HALF_UP, Decimal
 
 MAX_LINES, MAX_FIELDS, MAX_CORNERS, MAX_BOOK_ROWS = 50_000, 20_000, 200, 1_000
+MAX_CORRECTIONS = 1_000
 PATIENCE = 10  # seconds, for a reply that should take a small part of that
 CREWS = ["asha", "bala", "chitra", "dev"]
 PORT = int(os.environ["PORT"])
@@ -60,8 +63,8 @@ class Client:
         print(f"  {request}: {len(rows)} rows in {time.monotonic() - began:.2f} s", flush=True)
         return rows
 
-    def send_book(self, rows):
-        reply = self.ask("\n".join([f"BOOK {len(rows)}"] + rows))
+    def send_book(self, rows, tags=""):
+        reply = self.ask("\n".join([f"BOOK {len(rows)} {tags}"] + rows))
         assert reply.startswith("OK "), reply
 
 
@@ -75,9 +78,9 @@ def in_parallel(names, items, send):
         list(pool.map(work, range(len(names))))
 
 
-def upload(readings, senders=CREWS):
+def upload(readings, senders=CREWS, tags=""):
     books = [readings[at : at + MAX_BOOK_ROWS] for at in range(0, len(readings), MAX_BOOK_ROWS)]
-    in_parallel(senders, books, Client.send_book)
+    in_parallel(senders, books, lambda client, rows: client.send_book(rows, tags))
 
 
 def name_fields(fields):
@@ -219,6 +222,94 @@ def numbered_books():
         assert crew.ask(f"LINE 1 2 500 0 serial={count + 1}") == "OK open remeasure=0"
 
 
+def rounded(number, places):
+    return Decimal(number).quantize(Decimal(10) ** -places, ROUND_HALF_UP) + 0
+
+
+def by_hand(reading, turn, scale):
+    """The reading as it would be recalculated and sent again."""
+    a, b, distance, bearing = reading.split()
+    distance = rounded(Decimal(distance) * Decimal(scale), 3)
+    return f"{a} {b} {distance} {(Decimal(bearing) + Decimal(turn) + 360) % 360:.6f}"
+
+
+def plain_suggestion(own, others, fields):
+    """The turn, the scale and the count of fields, from compass bearings and long decimals."""
+    steps, turns, scales = {}, [], []
+    for part, readings in enumerate([own, others]):
+        for a, b, distance, bearing in map(str.split, readings):
+            mm, angle = int(Decimal(distance) * 1000), math.radians(float(bearing))
+            step = complex(rounded(mm * math.cos(angle), 0), rounded(mm * math.sin(angle), 0))
+            steps[int(a), int(b)], steps[int(b), int(a)] = (part, step), (part, -step)
+
+    for stones in fields.values():
+        sides = [steps.get(side) for side in zip(stones, stones[1:] + stones[:1])]
+        if None in sides:
+            continue
+        a, b = (sum(step for part, step in sides if part == wanted) for wanted in (0, 1))
+        if min(abs(a), abs(b)) >= 10_000:
+            clockwise = math.degrees(math.atan2(-b.imag, -b.real) - math.atan2(a.imag, a.real))
+            turns.append(180 - (180 - clockwise) % 360)
+            squares = [Decimal(int(end.real) ** 2 + int(end.imag) ** 2) for end in (a, b)]
+            scales.append((squares[1] / squares[0]).sqrt())
+    return *(rounded(statistics.median_low(values), 6) for values in (turns, scales)), len(turns)
+
+
+def bad_instrument(size=40):
+    """An instrument is off on a quarter of the lines. Correcting it has to do just what resending
+    them would, while another's correction and a few blunders are there too."""
+    truth, lines = grid(size, size)
+    firsts = [stone for stone in range(1, size * (size - 1)) if stone % size][:MAX_FIELDS]
+    fields = {f"f{s}": [s, s + 1, s + size + 1, s + size][:: rng.choice([1, -1])] for s in firsts}
+    blunders = {line: rng.uniform(1, 20) for line in rng.sample(lines, size // 4)}
+    readings = [measure(truth, *rng.sample(line, 2), blunders.get(line, 0)) for line in lines]
+    rng.shuffle(readings)
+    del readings[-size:]  # Some fields lack a side.
+    name, share = "t" * 64, len(readings) // 4
+    own = [by_hand(reading, "0.5", "1.005") for reading in readings[:share]]
+    known = [by_hand(reading, "-30", "0.95") for reading in readings[share : 2 * share]]
+    others = [by_hand(reading, "30", "1.052632") for reading in known] + readings[2 * share :]
+    turn, scale, count = plain_suggestion(own, others, fields)
+    assert abs(turn + Decimal("0.5")) < 0.001 and abs(float(scale) * 1.005 - 1) < 0.00001
+
+    with server(f"instrument-{size}") as supervisor:
+        assert supervisor.ask("CORRECT known 30 1.052632") == "OK"
+        upload(readings[2 * share :], ["asha"])
+        upload(known, ["asha"], "with=known")
+        upload(own, ["asha"], f"with={name}")
+        name_fields(fields)
+        sent, stuck = supervisor.rows("LINES"), supervisor.rows("REMEASURE")
+        counts = [int(row[2].removeprefix("listed=")) for row in supervisor.rows("INSTRUMENTS")]
+        assert sum(counts) == len(stuck)
+        with in_good_time("a suggestion"):
+            suggestion = supervisor.ask(f"SUGGEST {name}")
+
+        assert supervisor.ask(f"CORRECT {name} {turn} {scale}") == "OK"
+        for number in range(MAX_CORRECTIONS - 2):
+            assert supervisor.ask(f"CORRECT {number:064} 90 1.1") == "OK"
+        assert supervisor.ask("CORRECT one-more 1 1") == "ERR full"
+
+    with server(f"instrument-{size}") as supervisor:
+        replies = [supervisor.rows(query) for query in ("REMEASURE", "STONES", "AREAS")]
+        assert len(blunders) // 2 < len(replies[0]) < 2 * len(blunders) < len(stuck)
+        assert suggestion == f"OK turn={turn} scale={scale} fields={count} remeasure={len(replies[0])}"
+        assert supervisor.ask(f"SUGGEST {name}") == suggestion
+        assert supervisor.ask("SUGGEST asha").startswith("OK ")  # There's no room to save it.
+        assert len(supervisor.rows("INSTRUMENTS")) == MAX_CORRECTIONS + 1
+        assert supervisor.rows("LINES") == sent
+        assert supervisor.ask(f"CORRECT {name} 0 1") == "OK"
+        assert supervisor.rows("REMEASURE") == stuck
+
+    with server(f"by-hand-{size}") as supervisor:
+        upload(others + [by_hand(reading, turn, scale) for reading in own], ["asha"])
+        name_fields(fields)
+        assert [supervisor.rows(query) for query in ("REMEASURE", "STONES", "AREAS")] == replies
+
+
+def largest_bad_instrument():
+    bad_instrument(158)
+
+
 def long_traverse():
     """One loop through every stone, which can't tell which of its lines holds a blunder."""
     turns = {stone: stone / MAX_LINES * math.tau for stone in range(1, MAX_LINES + 1)}
@@ -243,6 +334,8 @@ def ladder():
         assert [row[1] for row in supervisor.rows("AREAS")] == ["closed"] * MAX_FIELDS
         assert len(supervisor.rows("SIDES f15999")) == MAX_CORNERS
         assert len(supervisor.rows("CORNERS f15999")) == MAX_CORNERS
+        with in_good_time("a suggestion"):
+            assert supervisor.ask("SUGGEST nobody") == "ERR unclear"
 
 
 def two_tapes():
@@ -326,7 +419,8 @@ def nonsense():
 
 if __name__ == "__main__":
     quick = [village, numbered_books, long_traverse, ladder, brick_village, two_tapes, eager_crew]
-    slow = [sloppy, nonsense, blundered, any_village]
+    quick += [bad_instrument]
+    slow = [sloppy, nonsense, blundered, any_village, largest_bad_instrument]
     for case in slow if "--slow" in sys.argv else quick:
         began = time.monotonic()
         print(case.__name__, flush=True)

@@ -43,7 +43,7 @@ pub fn of(latest: Corrected, ratio: Ratio, previous: Corrected? = none) -> Line 
 }
 
 // Whether two readings differ by no more than their two allowances.
-spec fn agree(a: Corrected, b: Corrected, ratio: Ratio) -> Bool {
+pub spec fn agree(a: Corrected, b: Corrected, ratio: Ratio) -> Bool {
   (first, second) = (walk_of(a, ratio), walk_of(b, ratio))
   limit = first.allowance + second.allowance
   -limit <= first.offset.north - second.offset.north <= limit

@@ -60,6 +60,13 @@ spec fn Survey.corrected_walk(self, measured: Measured) -> Walk {
 // Each of a line's two readings takes its own instrument's correction.
 fn Survey.line_of(self, measured: Measured) -> Line {
   claim result.ends == measured.latest.ends() and result.walk == @corrected_walk(measured)
+  claim result.is_confirmed
+    == (measured.previous is some(earlier)
+      and line.agree(
+        @correction_of(measured.instrument()).apply(measured.latest),
+        @correction_of(measured.previous_instrument()).apply(earlier),
+        @ratio,
+      ))
 
   latest = @correction_of(measured.instrument()).apply(measured.latest)
   previous =
@@ -112,7 +119,20 @@ pub fn Survey.plan(self) -> Plan {
   }
 
   proof ends_differ(self)
-  adjustment.adjust(@screen().accepted())
+  screened = @screen()
+  map = adjustment.adjust(screened.accepted())
+  prove every at, measured in @lines { screened.lines()[at].ends == measured.latest.ends() }
+  prove every at, measured in @lines {
+    map.has_line(measured.latest.ends()) != screened.is_suspect(at)
+  }
+
+  prove if @suspects() returns suspects {
+    every at, measured in @lines {
+      is_listed(suspects, measured.latest.ends()) == screened.is_suspect(at)
+    }
+  }
+
+  map
 }
 
 // Whether any line is waiting to be measured again. The survey's plan leaves out just those lines,
@@ -156,6 +176,15 @@ pub proof fn open_fields_have_work_to_do(survey: Survey, field: Field) {
       is_listed(suspects, field.side(at))
         or not survey.lines.any(measured => measured.latest.ends() == field.side(at))
     }
+  }
+}
+
+// Whatever other instruments' corrections are, a line with none of its own is used as it was sent.
+pub proof fn others_are_left_alone(survey: Survey, measured: Measured) {
+  require not survey.corrections.has(measured.instrument())
+
+  claim if survey.line_of(measured) returns used {
+    used.walk == walk_of(no_correction.apply(measured.latest), survey.ratio)
   }
 }
 

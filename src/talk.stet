@@ -82,6 +82,9 @@ fn respond(
   // A write is only acknowledged once it has been saved.
   claim if succeeds and request is not :query(_) { save returned _ }
 
+  // A query, even for a suggestion, saves nothing.
+  claim if request is :query(_) { saved_state.Database.change never called }
+
   // Readings are counted under their sender's name, with the serial that their request had. They
   // belong to the instrument that it named, or else to the one that's named after their sender.
   claim before State.record_all(_, crew, instrument, _, serial) {

@@ -26,7 +26,7 @@ proof fn quick_test_is_exact(a: Side, b: Side) {
   } else if a.is_reached_by(b) and b.is_reached_by(a) {
     // The point where the two lines cross is a mean of each side's ends, with these weights.
     (p, q, r, s) = (b.turn(a.end), -b.turn(a.start), -a.turn(b.end), a.turn(b.start))
-    turns_balance(a, b)
+    turns_balance(a, b)  // Both sides' means are the same point.
     if p + q == 0 {
       // The sides lie along one line, so if their boxes overlap, one has an end within the other.
       level_point_is_held(a, b.start)
@@ -55,7 +55,7 @@ proof fn touching_side_reaches(a: Side, b: Side) {
 
   (p, q) = (b.turn(a.end), -b.turn(a.start))
   point = if a.holds(b.start) { b.start } else { b.end }
-  turns_balance(a, b)
+  turns_balance(a, b)  // Both sides' means are the same point.
   if not b.is_reached_by(a) {
     opposite_weights(a.start.north, a.end.north, point.north, p, q)
     opposite_weights(a.start.east, a.end.east, point.east, p, q)  // So too for the easting.

@@ -3,7 +3,7 @@
 A TCP server for crews who are remeasuring a village's farmland. They send the distance and bearing
 between numbered corner stones. It joins the lines, tests every loop, spreads small errors by least
 squares, and sets aside the lines that the bad loops share. The supervisor gets the fields' areas and
-a list of lines to measure again.
+a list of lines to measure again, and can correct an instrument that's always off.
 
 ## Running it
 `stet build` writes tmp/main. Give each crew a random token. The name `supervisor` is special.
@@ -57,16 +57,19 @@ n rows.
 | Request | Reply |
 |-|-|
 | `HELLO token` | `OK name`. This has to come first. |
-| `LINE from to metres bearing [serial=N]` | `OK standing remeasure=N`, where N is the length of the list. It replaces any earlier reading between those stones. |
-| `BOOK n [serial=N]`, and n rows of `from to metres bearing` | `OK remeasure=N`, or `ERR word row=K` and none is saved. |
+| `LINE from to metres bearing [serial=N] [with=NAME]` | `OK standing remeasure=N`, where N is the length of the list. It replaces any earlier reading between those stones. |
+| `BOOK n [serial=N] [with=NAME]`, and n rows of `from to metres bearing` | `OK remeasure=N`, or `ERR word row=K` and none is saved. |
 | `REMEASURE` | Rows of `stone stone crew among=N miss=M tolerance=T`. The line is one of N that could be why a loop missed by M metres. The row ends with `confirmed` if its last two readings agree. |
 | `AREAS` | Rows of `field closed square-metres`, `field open`, or `field crossed` if its boundary crosses itself. |
 | `SIDES field` | Rows of `stone stone standing`, or `stone stone unmeasured`. |
 | `CORNERS field` | Rows of `stone north east`, or `ERR open`. |
 | `STONES` | Rows of `stone north east origin=S`, in metres from the lowest stone that it's joined to. |
-| `LINES` | Rows of `from to metres bearing crew`, as they were sent. |
+| `LINES` | Rows of `from to metres bearing crew`, as they were sent. The row ends with `with=NAME` if its instrument isn't named after its crew. |
 | `FIELD name stone stone stone …` | `OK`. It names or replaces a field, by its corners in order. Only the supervisor may. |
 | `DROP LINE stone stone`, `DROP FIELD name` | `OK`. Only the supervisor may. |
+| `INSTRUMENTS` | Rows of `name lines=N listed=N turn=T scale=S`, for each instrument that has a correction or some line's latest reading. It counts those lines, and those of them that are on the list. |
+| `SUGGEST instrument` | `OK turn=T scale=S fields=N remeasure=M`, or `ERR unclear`. That correction comes from N fields, and would leave M lines on the list. Nothing is saved. |
+| `CORRECT instrument turn scale` | `OK`. It replaces that instrument's correction, and `0 1` removes it. Only the supervisor may. |
 
 - While any line of the survey is on the list, each `closed` or `crossed` row of `AREAS`, and each row
   of `CORNERS` and `STONES`, ends with the word `provisional`. While the list is empty, none does.
@@ -74,8 +77,10 @@ n rows.
   and otherwise `open`. If every line that's blamed for a loop is confirmed, the whole loop is listed.
 - Stones go from 1 to 999999999. A distance is up to 10,000 m, to three places. A bearing is clockwise
   from north and under 360, in degrees to six places (`47.25`) or as `47:15:00`.
-- There's room for 50,000 lines and 20,000 fields. A field has up to 200 corners and a name of up to
-  64 bytes, a book has up to 1,000 rows, and a request has up to 4,096 bytes.
+- A turn is from -90 to 90 degrees, and a scale is from 0.9 to 1.1, each to six places.
+- There's room for 50,000 lines, 20,000 fields and 1,000 corrections. A field has up to 200 corners, a
+  field's or an instrument's name has up to 64 bytes, a book has up to 1,000 rows, and a request has up
+  to 4,096 bytes.
 - src/rejection.stet explains the `ERR` words, but for `long` (the request is too long) and `down`
   (the disk failed). The connection is closed after those two, `token` and `unknown`.
 - Each name's replies are worked out one at a time, however many connections it has. One that has
@@ -99,16 +104,73 @@ none.
 
 A request with no serial leaves the count alone, and has two risks. If it's sent again late, it can undo
 a newer correction, bring back a line that was dropped, or falsely confirm one. And a crew's very same
-figures count as a retry and confirm nothing, unless it sends them from the line's other end.
+figures, from the same instrument, count as a retry and confirm nothing, unless it sends them from the
+line's other end.
 
 Data from before serials opens with every count at 0. Back it up first if you may go back to the earlier
 build, which refuses the new data.
+
+## Repairing an instrument's error
+Each reading belongs to the instrument that its request names by `with=NAME`, before or after any serial,
+or else to the one that's named after its sender. Crews may share an instrument.
+
+If an instrument is always off, measuring again only confirms its lines, and the list never empties. Here
+are three fields in a row. Asha measured all but their northern sides, and Bala sends those:
+
+    > BOOK 3 with=ts1
+    > 5 6 102.4 91
+    > 7 6 102.4 271
+    > 7 8 102.4 91
+    OK remeasure=8
+
+1. See which instruments have lines on the list. The one at fault needn't have the most.
+
+       > INSTRUMENTS
+       OK 2
+       asha lines=7 listed=6 turn=0.000000 scale=1.000000
+       ts1 lines=3 listed=2 turn=0.000000 scale=1.000000
+
+2. Ask what would fit each to its neighbors. A much shorter list points to an instrument's error.
+
+       > SUGGEST ts1
+       OK turn=-0.999933 scale=0.976566 fields=3 remeasure=0
+       > SUGGEST asha
+       OK turn=0.999933 scale=1.023996 fields=3 remeasure=0
+
+3. **Check one of them against a known line first. Loops show that two instruments disagree, but not
+   which is right.** Either of those corrections empties the list, but the first gives each field
+   10000.00 square metres, and the second gives it 10485.68.
+4. Say that ts1 is the one that's off. The supervisor corrects it, and no line has to be sent again.
+
+       > CORRECT ts1 -0.999933 0.976566
+       OK
+       > AREAS
+       OK 3
+       a closed 10000.00
+       b closed 10000.00
+       c closed 10000.00
+
+A correction applies to all of that instrument's readings, past and future. **So once an instrument has
+been mended or reset, give it a new name.** The turn is added to each bearing, wrapping at 360. Each
+distance is multiplied by the scale and rounded to a millimetre, with halves going up, and may then pass
+10,000 m. Allowances, loops, confirming, the list, coordinates and areas all use the corrected readings.
+The saved ones don't change, so `CORRECT ts1 0 1` undoes it all.
+
+`SUGGEST` walks around each named field whose sides are all measured, listed or not. It adds up the
+instrument's own sides as they were sent, and the other sides as corrected. If both sums are at least 10 m
+long, the field counts, and has the turn and the scale that would make them cancel. The answer is the
+median turn and the median scale, or the lower middle one of an even count. It's `ERR unclear` if fewer
+than three fields count, or if the answer is out of range. A field that one instrument measured alone never
+counts.
+
+In data from before instruments, both of a line's readings belong to the one that's named after its crew.
+Back that data up first if you may go back to the earlier build, which refuses the new data.
 
 ## How long it takes
 Each reply is worked out afresh, so its time depends on the survey's size and on its blunders. These
 were measured on four cores, with close to 50,000 lines.
 
-| Blunders, on random lines | One `LINE`, `BOOK` or `REMEASURE` |
+| Blunders, on random lines | One `LINE`, `BOOK`, `REMEASURE`, `INSTRUMENTS` or `SUGGEST` |
 |-|-|
 | Up to 100 | 0.05 s |
 | 3% of the lines, of 1 to 20 m | 0.2 to 0.7 s |
@@ -152,13 +214,18 @@ fields. Once the lists were empty, no blunder over 0.37 m was left in any loop.
 - A survey's lines are in order, so that none comes twice.
 
 **Proved,** for a survey that passes all of those checks:
-- Each line on the map is the latest reading of a saved line, with that reading's offset and an
-  allowance of 10 mm plus its share of the length. Each saved line is on the map or on the list, and
+- A correction adds its turn to the bearing, and scales the distance to the nearest millimetre. A reading
+  whose instrument has none is used as it was sent, whatever other instruments have. A survey's lines and
+  corrections come from the same saved state.
+- Each line on the map is the latest reading of a saved line, corrected once for its own instrument, with
+  that reading's offset and an allowance of 10 mm plus its share of the corrected length.
+  Each saved line is on the map or on the list, and
   never on both. A stone with no line on the map has no coordinates.
-- Every loop on the map closes within the tolerance, however it's walked, and every bad loop of saved
+- Every loop on the map closes within the tolerance, however it's walked, and every bad loop of corrected
   readings has a line on the list.
 - Each listed line is on a bad loop, whose miss and tolerance are those that go with it on the list.
-  It's confirmed exactly if its last two readings differ by no more than their two allowances.
+  It's confirmed exactly if its last two readings differ by no more than their two allowances, once each
+  has its own instrument's correction.
 - A field is open exactly while one of its sides is unmeasured or on the list, and never gets an area
   from sides that miss by more than the tolerance.
 - Otherwise it's crossed exactly if it encloses nothing, or two sides that don't follow each other
@@ -169,18 +236,22 @@ fields. Once the lists were empty, no blunder over 0.37 m was left in any loop.
   `provisional` exactly if that survey's list has a line on it. No other reply makes a map.
 
 **Proved of the saved data,** taking the store's word for its own operations:
-- A reading that passes the check of its serial is kept, under its sender's name, unless the survey is
-  full. The one that it replaces becomes the previous reading, but the same crew's very same figures
-  with no serial change nothing. A book that's accepted leaves each line with its last row's reading.
-- Neither touches another line, or any field. Dropping a line takes away just that line. Naming or
-  dropping a field touches no line and no other field.
+- A reading that passes the check of its serial is kept, with its sender's name and its instrument, unless
+  the survey is full. The one that it replaces becomes the previous reading and keeps its own instrument,
+  but the same crew's very same figures, with the same instrument and no serial, change nothing. A book
+  that's accepted leaves each line with its last row's reading.
+- Neither touches another line, or any field or correction. Dropping a line takes away just that line.
+  Naming or dropping a field touches nothing else.
+- A correction replaces that instrument's earlier one, unless it's a new one and there's no room, and
+  `0 1` leaves it none. That touches no reading, field or count, and no other instrument.
 - A numbered request is refused for its serial exactly if that isn't one more than its sender's count.
   It then changes nothing, and the refusal has that count. If it's accepted, the count becomes its
   serial, in the same change as its readings.
 - A count only ever goes up, by one, so no serial is accepted twice. A request that's refused or has no
   serial, another name's request, `FIELD` and `DROP` all leave it alone.
 - A request drops a line only if it's the supervisor's order to drop that line, and only the
-  supervisor's requests name or drop a field.
+  supervisor's requests name or drop a field, or change a correction. A query, such as `SUGGEST`, saves
+  nothing.
 - A write succeeds only after the store has returned from its change. No change keeps a line under the
   wrong stones.
 
@@ -199,6 +270,9 @@ fields. Once the lists were empty, no blunder over 0.37 m was left in any loop.
 - Parsing and sign-in, and that a request saves the readings that were sent.
 - That the text of each reply shows the list and the map that the proofs are about. The server is
   compared with a plain model, and its replies with each other.
+- The figures of `SUGGEST`, which are compared with a plain version, and the counts of `INSTRUMENTS`.
+- That a correction gives the same replies as recalculating and resending its lines, and that they're all
+  as before once it's removed.
 - That acknowledged writes survive a crash, that a book is saved whole or not at all, and that one
   which fits is accepted.
 - That a serial is saved along with its readings through races, crashes and disk failures, and that

@@ -1,7 +1,15 @@
 # Notes
 
 ## Open questions about the spec
-None.
+- **What should `RENUMBER` do when the two numbers clash?** Its ticket lets `new` be in use, and has no
+  refusal for these cases. For now each gets `ERR clash` and changes nothing, so that the supervisor chooses
+  what to drop or name afresh.
+  - Both numbers have a line to the same third stone. Only one line is kept between two stones, so the
+    other would be lost, against rule 5. The ticket also says that the moved line keeps its figures, and
+    that the other isn't touched.
+  - A line joins the two numbers. It can't run from a stone to itself, so it would be lost too.
+  - A field has both numbers. It would have a corner twice, which `FIELD` refuses, and could never get an
+    area.
 
 ## What must always hold
 1. Neighboring fields use identical coordinates for a stone that they share.
@@ -20,6 +28,8 @@ None.
    set.
 9. Each reply applies the corrections of one moment, each exactly once, and only to its own instrument's
    readings. Rules 1 to 4 hold of the corrected readings.
+10. A renumbering is saved whole or not at all, even through a crash, and no reply shows part of one.
+11. A renumbering touches no line and no field that didn't have the old number.
 
 ## Other rules
 - A loop's northing and easting are each held to the tolerance separately, so a diagonal miss can pass
@@ -53,6 +63,9 @@ None.
 - To `SUGGEST`, a side belongs to the instrument of its latest reading. A scale that's halfway between
   two millionths is rounded up, and the ranges are tested after rounding.
 - `SUGGEST` answers as if there were room for its correction, even if `CORRECT` would get `ERR full`.
+- Two lines clash in `RENUMBER` even if their figures are the same, or one is on the list.
+- `RENUMBER` has no serial, and a stone's old number isn't remembered. So one that's sent again moves
+  whatever has that number by then, and an unnumbered `LINE` that's sent again brings the old number back.
 - Only a line's last two readings are kept. Dropping the line forgets both.
 - An area is never final. A later line can shift it slightly, or open its field again.
 - A book may have a line twice, and its rows then count as readings in that order. So in a numbered

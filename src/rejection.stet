@@ -12,7 +12,8 @@ pub type Rejection =
   | corners   // The field has too few corners, or too many.
   | turn      // The correction's turn is malformed or out of range.
   | scale     // The correction's scale is malformed or out of range.
-  | missing   // There's no such line or field.
+  | missing   // There's no such line or field, or none has the stone.
+  | clash     // Making two stones one would lose a line, or give a field the same corner twice.
   | open      // The field's boundary hasn't closed.
   | unclear   // Too few fields show an instrument's error, or it's too large to correct.
   | full      // The survey has as many lines, fields or corrections as it can hold.

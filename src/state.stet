@@ -5,6 +5,7 @@ import ./correction { Correction, no_correction }
 import ./field { Field }
 import ./reading { Ends, Reading, Serial }
 import ./rejection { Rejection, WrongSerial }
+import ./renumbering { Renumbering }
 
 const max_lines = 50_000
 const max_fields = 20_000
@@ -241,6 +242,39 @@ pub fn State.drop_field(edit self, name: Str) {
 pub fn State.field(self, name: Str) -> Field { @fields.get(name) else fail Rejection.missing }
 
 pub fn State.all_fields(self) -> List<(Text, Field)> { @fields.all().to_list() }
+
+// How many lines and fields had the old number.
+pub data Renumbered { lines: Size, fields: Size }
+
+// Gives a stone another number, in every line and field that has it.
+pub fn State.renumber(edit self, change: Renumbering) -> Renumbered {
+  lines = @lines.all().to_list().filter(((ends, _)) => change.moves(ends))
+  fields = @all_fields().filter(((_, field)) => field.stones.has(change.old_number))
+  if lines.is_empty() and fields.is_empty() { fail Rejection.missing }
+  if lines.any(((ends, _)) => @would_lose_line(change, ends))
+      or fields.any(((_, field)) => field.stones.has(change.new_number)) {
+    fail Rejection.clash
+  }
+
+  for (ends, measured) in lines {
+    @lines.remove(ends)
+    @lines.put(change.ends(ends), Measured {
+      ..measured,
+      latest: change.reading(measured.latest),
+      previous: measured.previous.map(earlier => change.reading(earlier)),
+    })
+  }
+
+  for (name, field) in fields { @fields.put(name, change.field(field)) }
+
+  Renumbered { lines: lines.size, fields: fields.size }
+}
+
+// A line that's moved can't run from a stone to itself, or take the place of another.
+fn State.would_lose_line(self, change: Renumbering, ends: Ends) -> Bool {
+  moved = change.ends(ends)
+  moved.0 == moved.1 or @lines.has(moved)
+}
 
 // Replaces the instrument's correction. One that would change no reading just removes it.
 pub fn State.correct(edit self, instrument: Str, correction: Correction) {

@@ -70,6 +70,7 @@ n rows.
 | `INSTRUMENTS` | Rows of `name lines=N listed=N turn=T scale=S`, for each instrument that has a correction or some line's latest reading. It counts those lines, and those of them that are on the list. |
 | `SUGGEST instrument` | `OK turn=T scale=S fields=N remeasure=M`, or `ERR unclear`. That correction comes from N fields, and would leave M lines on the list. Nothing is saved. |
 | `CORRECT instrument turn scale` | `OK`. It replaces that instrument's correction, and `0 1` removes it. Only the supervisor may. |
+| `RENUMBER old new` | `OK lines=N fields=M`. The N lines and M fields that had stone `old` now have `new`. Only the supervisor may. |
 
 - While any line of the survey is on the list, each `closed` or `crossed` row of `AREAS`, and each row
   of `CORNERS` and `STONES`, ends with the word `provisional`. While the list is empty, none does.
@@ -86,8 +87,8 @@ n rows.
 - Each name's replies are worked out one at a time, however many connections it has. One that has
   waited five minutes for its turn is `ERR busy`.
 - After `ERR down`, `ERR busy` or no reply, a write may or may not have been saved, so send it again,
-  with the same serial. A `LINE` gets `ERR missing` if it was saved, but the supervisor dropped it before
-  it was tested.
+  with the same serial. A `LINE` gets `ERR missing` if it was saved, but the supervisor dropped it, or
+  renumbered one of its stones, before it was tested.
 
 ## Serials
 A crew should number each `LINE` and `BOOK`, so that it's safe to send again. Each name counts for
@@ -165,6 +166,32 @@ counts.
 
 In data from before instruments, both of a line's readings belong to the one that's named after its crew.
 Back that data up first if you may go back to the earlier build, which refuses the new data.
+
+## Giving a stone another number
+If a crew misreads a stone's number, or makes one up for a stone that has one, its lines don't join the
+others. Say that stone 5 was taken for 50, in one line and one field:
+
+    > RENUMBER 50 5
+    OK lines=1 fields=1
+
+The new number may be in use or free, and the old one is then free for another stone. Each line keeps its
+last two readings, with their figures, instruments and the ends that they were measured from, and so stays
+confirmed if it was. It keeps its crew too, and each field keeps its name and the order of its corners. It
+works in a full survey, and changes no serial or correction. **Two numbers that have become one can't be
+split again,** except by dropping and resending lines and naming fields afresh.
+
+A refusal changes nothing. In order, they are `ERR args`, `ERR stone` (which covers the same number twice),
+`ERR denied`, `ERR missing` if no line or field has the old number, and `ERR clash`. A clash means that a
+measurement would be lost or a field spoiled. Check that the two really are one stone, and clear it first:
+
+| The clash | To clear it |
+|-|-|
+| Both numbers have a line to the same third stone. | `DROP LINE` the one that you trust less. |
+| A line joins the two numbers. | `DROP LINE old new`. |
+| A field has both as corners. | Name it again with just one of them, or drop it. |
+
+If a `RENUMBER` got no reply, sending it again gets `ERR missing` if it was saved, so long as nobody has
+used the old number since.
 
 ## How long it takes
 Each reply is worked out afresh, so its time depends on the survey's size and on its blunders. These

@@ -732,6 +732,109 @@ test "an instrument's error is found, corrected and put back" {
   })
 }
 
+// ## Renumbering
+
+fn last_row_of(request: Str) -> Text { rows_of(request).last() else panic("it has no rows") }
+
+// Bala takes stone 5 for a new one, and calls it 50.
+fn measure_with_two_numbers() {
+  for field in ["a 1 2 5 4", "b 2 3 6 50"] { expect send("supervisor", "FIELD {field}") == "OK" }
+
+  western = numbered_book(1, ["1 2 100 90", "2 5 100 0", "5 4 100 270", "4 1 100 180"])
+  expect send("asha", western) == "OK remeasure=0"
+  expect send("bala", "BOOK 3 serial=1 with=ts1\n2 3 100 90\n3 6 100 0\n6 50 100 270")
+    == "OK remeasure=0"
+}
+
+fn lines_and_sides() -> List<Text> { rows_of("LINES") + rows_of("SIDES a") + rows_of("SIDES b") }
+
+test "a stone's lines and fields follow it to its new number" {
+  with_server(() => {
+    measure_with_two_numbers()
+    expect rows_of("AREAS") == ["a closed 10000.00", "b open"]
+
+    // Two numbers for one stone become one.
+    expect send("supervisor", "RENUMBER 50 5") == "OK lines=1 fields=1"
+    expect rows_of("AREAS") == ["a closed 10000.00", "b closed 10000.00"]
+    expect rows_of("SIDES b") == ["2 3 closed", "3 6 closed", "5 6 closed", "2 5 closed"]
+    expect last_row_of("LINES") == "6 5 100.000 270.000000 bala with=ts1"
+    expect send("supervisor", "RENUMBER 50 5") == "ERR missing"
+
+    // A line stays confirmed, even if its lower stone becomes its higher one.
+    expect send("bala", "LINE 3 6 100 0 serial=2 with=ts1") == "OK closed remeasure=0"
+    expect send("supervisor", "RENUMBER 3 9") == "OK lines=2 fields=1"
+    expect last_row_of("LINES") == "9 6 100.000 0.000000 bala with=ts1"
+    expect send("asha", "LINE 2 9 110 90") == "OK suspect remeasure=3"
+    expect rows_of("REMEASURE") == [
+      "2 9 asha among=3 miss=10.000 tolerance=0.245",
+      "5 6 bala among=3 miss=10.000 tolerance=0.245",
+      "6 9 bala among=3 miss=10.000 tolerance=0.245 confirmed",
+    ]
+
+    // The origin moves to the stone that's now the lowest.
+    expect send("asha", "LINE 2 9 100 90 serial=2") == "OK closed remeasure=0"
+    expect send("supervisor", "RENUMBER 1 10") == "OK lines=2 fields=1"
+    restart()
+    expect rows_of("STONES")[0] == "2 0.000 0.000 origin=2"
+    expect rows_of("CORNERS a")
+      == ["10 0.000 -100.000", "2 0.000 0.000", "5 100.000 0.000", "4 100.000 -100.000"]
+
+    // A loop that it closes may be a bad one.
+    expect send("asha", book(["6 7 100 90", "7 8 150 225"])) == "OK remeasure=0"
+    expect send("supervisor", "RENUMBER 8 9") == "OK lines=1 fields=0"
+    expect rows_of("REMEASURE") == [
+      "6 7 asha among=2 miss=6.066 tolerance=0.205",
+      "7 9 asha among=2 miss=6.066 tolerance=0.205",
+    ]
+
+    // An old number is free for another stone.
+    expect send("asha", "LINE 50 51 10 0") == "OK open remeasure=2"
+    expect last_row_of("STONES") == "51 10.000 0.000 origin=50 provisional"
+
+    // A stone needn't have a line.
+    expect send("supervisor", "FIELD c 20 21 22") == "OK"
+    expect send("supervisor", "RENUMBER 20 999999999") == "OK lines=0 fields=1"
+    expect rows_of("SIDES c")
+      == ["21 999999999 unmeasured", "21 22 unmeasured", "22 999999999 unmeasured"]
+
+    // No refusal changes anything.
+    before = lines_and_sides()
+    expect send("supervisor", "RENUMBER 2") == "ERR args"
+    for number in [2, 0, 1_000_000_000] {
+      expect send("supervisor", "RENUMBER 2 {number}") == "ERR stone"
+    }
+
+    expect send("supervisor", "RENUMBER 77 78") == "ERR missing"
+    for numbers in ["2 30", "77 78"] { expect send("asha", "RENUMBER {numbers}") == "ERR denied" }
+
+    expect send("asha", "RENUMBER x 30") == "ERR stone"
+    expect lines_and_sides() == before
+  })
+}
+
+test "two numbers that clash become one only once the supervisor has dropped what's in the way" {
+  with_server(() => {
+    measure_with_two_numbers()
+    (obstacle, dropped) = each(
+      ("LINE 2 50 100 0", "LINE 2 50"),
+      ("LINE 5 6 100 90", "LINE 5 6"),
+      ("LINE 5 50 0.001 0", "LINE 5 50"),
+      ("FIELD c 5 1 50 3", "FIELD c"),
+    )
+    expect send("supervisor", obstacle).starts_with("OK")
+    before = lines_and_sides()
+    expect send("asha", "RENUMBER 50 5") == "ERR denied"
+    for numbers in ["50 5", "5 50"] {
+      expect send("supervisor", "RENUMBER {numbers}") == "ERR clash"
+    }
+
+    expect lines_and_sides() == before
+    expect send("supervisor", "DROP {dropped}") == "OK"
+    expect send("supervisor", "RENUMBER 50 5") == "OK lines=1 fields=1"
+    expect rows_of("AREAS") == ["a closed 10000.00", "b closed 10000.00"]
+  })
+}
+
 // ## The server against a plain model
 // The model calls none of the server's code. Its lines all run due north or east, so it needs no
 // trigonometry either.

@@ -4,6 +4,7 @@ import ./correction { Correction, Factor, Scale, Turn }
 import ./field { Field }
 import ./reading { Bearing, Degrees, Distance, Ends, Metres, Reading, Serial, Stone }
 import ./rejection { Rejection }
+import ./renumbering { Renumbering }
 
 const max_book_rows = 1_000
 
@@ -23,6 +24,7 @@ pub type Order =
   | drop_field(name: Text)
   | drop_line(Ends)
   | correct(instrument: Text, correction: Correction)
+  | renumber(Renumbering)
 
 pub type Query =
   | lines
@@ -58,6 +60,7 @@ pub fn parse(line: [u8]) -> Request {
     "FIELD" => :order(parse_field(args))
     "DROP" => :order(parse_drop(args))
     "CORRECT" => :order(parse_correct(args))
+    "RENUMBER" => :order(parse_renumber(args))
     "LINES" => without_args(args, :lines)
     "REMEASURE" => without_args(args, :remeasure)
     "STONES" => without_args(args, :stones)
@@ -140,6 +143,14 @@ fn parse_correct(args: [Str]) -> Order {
   turn = parse_turn(angle) else fail Rejection.turn
   scale = parse_scale(factor) else fail Rejection.scale
   :correct(instrument, Correction { turn, scale })
+}
+
+fn parse_renumber(args: [Str]) -> Order {
+  [first, second] = args else fail Rejection.args
+  old_number = parse_stone(first)
+  new_number = parse_stone(second)
+  if old_number == new_number { fail Rejection.stone }
+  :renumber(Renumbering { old_number, new_number })
 }
 
 fn parse_reading(words: [Str]) -> Reading {

@@ -129,8 +129,17 @@ test "a bad scale is refused" {
   expect parse("CORRECT ts2 0 {word}") fails :scale
 }
 
+test "a renumbering has two different stones" {
+  expect parse("RENUMBER 050 999999999\r")
+    == :order(:renumber(Renumbering { old_number: 50, new_number: 999_999_999 }))
+  expect parse("RENUMBER {each("", "2", "x", "2 2 2", "2 3 serial=1")}") fails :args
+  word = each("0", "2", "02", "-3", "+3", "3.0", "x", "1000000000", "18446744073709551619")
+  expect parse("RENUMBER {each("2 {word}", "{word} 2")}") fails :stone
+}
+
 test "no request makes the parser panic" (words: List<Text>, bytes: List<u8>) {
   _ = parse(bytes) catch _ {}
   _ = parse("LINE 1 2 {words.join(" ")}") catch _ {}
   _ = parse("CORRECT a {words.join(" ")}") catch _ {}
+  _ = parse("RENUMBER {words.join(" ")}") catch _ {}
 }

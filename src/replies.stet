@@ -7,6 +7,7 @@ import ./plan { Plan }
 import ./reading { Ends, Metres }
 import ./rejection { Rejection }
 import ./screening { Suspect }
+import ./state { Renumbered }
 import ./suggestion
 import ./survey { Survey }
 
@@ -48,6 +49,8 @@ pub fn verdict(survey: Survey, ends: Ends) -> Text {
 }
 
 pub fn book_verdict(survey: Survey) -> Text { "OK remeasure={survey.suspects().size}" }
+
+pub fn renumbered(counts: Renumbered) -> Text { "OK lines={counts.lines} fields={counts.fields}" }
 
 pub fn remeasure(survey: Survey) -> Text {
   listing(survey.suspects().map(suspect => {

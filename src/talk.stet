@@ -125,7 +125,6 @@ fn respond(
     :order(order) => {
       if not caller.is_supervisor() { fail Rejection.denied }
       save(state => carry_out(edit state, order))
-      "OK"
     }
     :query(query) => in_turn(caller, state => answer(state, query, ratio))
   }
@@ -151,13 +150,17 @@ fn save_readings(caller: Caller, readings: [Reading], tags: Tags) {
   )
 }
 
-fn carry_out(edit state: State, order: Order) {
+// Returns the reply, which mustn't be sent until the change is saved.
+fn carry_out(edit state: State, order: Order) -> Text {
   match order {
     :put_field(name, field) => state.put_field(name, field)
     :drop_field(name) => state.drop_field(name)
     :drop_line(ends) => state.drop_line(ends)
     :correct(instrument, correction) => state.correct(instrument, correction)
+    :renumber(change) => return replies.renumbered(state.renumber(change))
   }
+
+  "OK"
 }
 
 fn answer(state: State, query: Query, ratio: Ratio) -> Text {
@@ -203,7 +206,9 @@ fn report(survey: Survey, write: pure fn(Survey) -> Text fails Rejection uses no
 }
 
 // Makes a change, and waits until it's on disk. If it's rejected, none of it is kept.
-fn save(change: pure fn(edit State) fails Rejection | WrongSerial uses nothing) {
+fn save<T: Copy + Owned>(
+  change: pure fn(edit State) -> T fails Rejection | WrongSerial uses nothing,
+) -> T {
   claim if succeeds { saved_state.Database.change returned _ }
 
   database.change(rules.no_caller(), (state, _) => change(edit state))

@@ -835,6 +835,64 @@ test "two numbers that clash become one only once the supervisor has dropped wha
   })
 }
 
+test "whatever fails, a renumbering is saved whole or not at all, and an acknowledged one is kept" {
+  with_server(() => {
+    measure_with_two_numbers()
+    expect send("supervisor", "RENUMBER 2 20") == "OK lines=3 fields=2"
+    whole = lines_and_sides()
+    expect send("supervisor", "RENUMBER 20 2") == "OK lines=3 fields=2"
+    untouched = lines_and_sides()
+    reply = simulate(() => send("supervisor", "RENUMBER 2 20"))
+
+    restart()
+    saved = lines_and_sides()
+    expect saved == whole or (saved == untouched and not reply.starts_with("OK"))
+    expect send("supervisor", "RENUMBER 2 20")
+      == if saved == whole { "ERR missing" } else { "OK lines=3 fields=2" }
+  })
+}
+
+// Sends each request on its own connection, all at once and in every order.
+fn race(requests: [(Str, Str)]) -> List<Text> {
+  simulate(
+    only: [],
+    () => tasks.map(requests, ((connection, request)) => send(connection, request)),
+  )
+}
+
+test "no reply that races with a renumbering shows part of it" {
+  with_server(() => {
+    measure_with_two_numbers()
+    query = each("LINES", "AREAS", "CORNERS a")
+    before = send("asha", query)
+    sign_in("second", "supervisor")
+    replies = race([("supervisor", "RENUMBER 2 20"), ("second", "RENUMBER 2 30"), ("asha", query)])
+    expect replies[..2].sorted() == ["ERR missing", "OK lines=3 fields=2"]
+    expect replies[2] == before or replies[2] == send("asha", query)
+  })
+}
+
+test "a line that races with a renumbering is never lost, and takes no other line with it" {
+  with_server(() => {
+    measure_with_two_numbers()
+    replies = race([("supervisor", "RENUMBER 50 5"), ("bala", "LINE 2 50 99 0 serial=2")])
+    expect replies[0] is "OK lines=1 fields=1" | "ERR clash" and replies[1].starts_with("OK ")
+    rows = rows_of("LINES")
+    expect rows.has("2 5 100.000 0.000000 asha") and rows.has("2 50 99.000 0.000000 bala")
+  })
+}
+
+test "a line that's renumbered before it's tested is reported missing, but is kept" {
+  with_server(() => {
+    replies = race([("supervisor", "RENUMBER 50 5"), ("bala", "LINE 2 50 99 0 serial=1")])
+    was_moved = replies[0] == "OK lines=1 fields=0"
+    expect was_moved or replies[0] == "ERR missing"
+    expect replies[1] == "OK open remeasure=0" or (was_moved and replies[1] == "ERR missing")
+    expect rows_of("LINES") == ["2 {if was_moved { 5 } else { 50 }} 99.000 0.000000 bala"]
+    expect send("bala", "LINE 2 50 99 0 serial=1") == "ERR serial last=1"
+  })
+}
+
 // ## The server against a plain model
 // The model calls none of the server's code. Its lines all run due north or east, so it needs no
 // trigonometry either.

@@ -895,7 +895,8 @@ test "a line that's renumbered before it's tested is reported missing, but is ke
 
 // ## The server against a plain model
 // The model calls none of the server's code. Its lines all run due north or east, so it needs no
-// trigonometry either.
+// trigonometry either. It knows each stone by its first number, and looks up the one that it has
+// now.
 
 table Boundary | low: Int | high: Int | is_north: Bool {
   southwest    | 1        | 2         | false
@@ -935,6 +936,8 @@ table Setting | scale: Str | millionths: Int {
   stretched   | "1.001105" | 1_001_105
 }
 
+type Site = Int where 1 <= it <= 6
+type Number = Int where 1 <= it <= 9
 type Crew = asha | bala
 type Instrument = asha | bala | tape
 data Sender { crew: Crew, named: Instrument? }
@@ -950,6 +953,7 @@ type Action =
   | name(Plot)
   | drop_field(Plot)
   | correct(Instrument, Setting)
+  | renumber(Site, Number)
   | power_loss
 
 type Actions = List<Action> where it.size <= 10
@@ -959,19 +963,33 @@ data Model {
   plots: Set<Plot> = Set(),
   serials: Map<Crew, Int> = Map(),
   settings: Map<Instrument, Setting> = Map(),
+  numbers: List<Int> = [1, 2, 3, 4, 5, 6],
 }
 
-fn Shot.row(self) -> Text {
-  (low, high) = (@boundary.low, @boundary.high)
+fn Model.number(self, site: Int) -> Int { @numbers[site - 1] }
+
+fn Model.ends(self, boundary: Boundary) -> (Int, Int) {
+  (a, b) = (@number(boundary.low), @number(boundary.high))
+  (min(a, b), max(a, b))
+}
+
+fn Model.words(self, boundary: Boundary) -> Text { "{@ends(boundary).0} {@ends(boundary).1}" }
+
+fn Model.ring(self, plot: Plot) -> List<Int> {
+  plot.stones.words().filter_map(word => word.to_int()).map(site => @number(site))
+}
+
+fn Shot.row(self, model: Model) -> Text {
+  (low, high) = (model.number(@boundary.low), model.number(@boundary.high))
   bearing = (if @boundary.is_north { 0 } else { 90 }) + if @is_backward { 180 } else { 0 }
   stones = if @is_backward { "{high} {low}" } else { "{low} {high}" }
   "{stones} {@length.mm / 1_000}.{(@length.mm % 1_000).zero_pad(3)} {bearing}.000000"
 }
 
-fn Kept.row(self) -> Text {
+fn Kept.row(self, model: Model) -> Text {
   instrument = @latest.instrument.name
   note = if instrument == @crew.name { "" } else { " with={instrument}" }
-  "{@latest.shot.row()} {@crew.name}{note}"
+  "{@latest.shot.row(model)} {@crew.name}{note}"
 }
 
 fn Model.setting(self, instrument: Instrument) -> Setting {
@@ -1020,20 +1038,54 @@ fn Model.submit(
   }
 }
 
+// The stones at the other ends of this one's lines.
+fn Model.neighbors(self, stone: Int) -> List<Int> {
+  @lines.keys()
+    .map(boundary => @ends(boundary))
+    .filter(((a, b)) => a == stone or b == stone)
+    .map(((a, b)) => a + b - stone)
+}
+
+fn Model.plots_with(self, stone: Int) -> List<Plot> {
+  @plots.keys().filter(plot => @ring(plot).has(stone))
+}
+
+fn Model.renumber(edit self, site: Site, wanted: Int) {
+  stone = @number(site)
+  request = "RENUMBER {stone} {wanted}"
+  (neighbors, plots) = (@neighbors(stone), @plots_with(stone))
+  if stone == wanted {
+    expect send("supervisor", request) == "ERR stone"
+  } else if neighbors.is_empty() and plots.is_empty() {
+    expect send("supervisor", request) == "ERR missing"
+  } else if neighbors.any(other => other == wanted or @neighbors(wanted).has(other))
+      or plots.any(plot => @plots_with(wanted).has(plot)) {
+    expect send("supervisor", request) == "ERR clash"
+  } else if @neighbors(wanted).is_empty() and @plots_with(wanted).is_empty() {
+    // The model's stones are all apart, so it's left to state.tests to make two of them one.
+    expect send("supervisor", request) == "OK lines={neighbors.size} fields={plots.size}"
+    if @numbers.find(wanted) is some(unused) { @numbers[unused] = stone }
+    @numbers[site - 1] = wanted
+  }
+}
+
 // Takes the action on both the server and the model.
 fn Model.act(edit self, action: Action) {
   match action {
-    :line(sender, shot, numbering) => @submit(sender, [shot], numbering, "LINE {shot.row()}", "")
+    :line(sender, shot, numbering) =>
+      @submit(sender, [shot], numbering, "LINE {shot.row(self)}", "")
     :book(sender, shots, numbering) => {
-      rows = shots.map(shot => "\n{shot.row()}").join("")
+      rows = shots.map(shot => "\n{shot.row(self)}").join("")
       @submit(sender, shots, numbering, "BOOK {shots.size}", rows)
     }
     :drop_line(boundary) => {
       expected = if @lines.swap_remove(boundary) is none { "ERR missing" } else { "OK" }
-      expect send("supervisor", "DROP LINE {boundary.high} {boundary.low}") == expected
+      expect send("supervisor", "DROP LINE {@number(boundary.high)} {@number(boundary.low)}")
+        == expected
     }
     :name(plot) => {
-      expect send("supervisor", "FIELD {plot.name} {plot.stones}") == "OK"
+      stones = @ring(plot).map(stone => "{stone}").join(" ")
+      expect send("supervisor", "FIELD {plot.name} {stones}") == "OK"
       @plots.add(plot)
     }
     :drop_field(plot) => {
@@ -1044,6 +1096,7 @@ fn Model.act(edit self, action: Action) {
       expect send("supervisor", "CORRECT {instrument.name} 0 {setting.scale}") == "OK"
       @settings[instrument] = setting
     }
+    :renumber(site, number) => @renumber(site, number)
     :power_loss => restart()
   }
 }
@@ -1079,19 +1132,20 @@ fn place_of(rows: [Text], stone: Int) -> (Int, Int) {
 // Each line is kept as it was sent, and is either listed or, once corrected, agrees with the
 // coordinates.
 fn Model.check_lines(self, list: [Text], stones: [Text]) {
-  all_kept = Boundary.all.filter_map(boundary => @lines.get(boundary))
-  expect rows_of("LINES") == all_kept.map(kept => kept.row())
+  all_kept = @lines.values().sorted_by(kept => @ends(kept.latest.shot.boundary))
+  expect rows_of("LINES") == all_kept.map(kept => kept.row(self))
 
   var listed = 0
   for kept in all_kept {
     (boundary, mm) = (kept.latest.shot.boundary, @corrected_mm(kept.latest))
-    if row_for(list, "{boundary.low} {boundary.high} {kept.crew.name}") is some(row) {
+    if row_for(list, "{@words(boundary)} {kept.crew.name}") is some(row) {
       expect row.ends_with(" confirmed") == @is_confirmed(kept)
       listed += 1
       continue
     }
 
-    (from, to) = (place_of(stones, boundary.low), place_of(stones, boundary.high))
+    from = place_of(stones, @number(boundary.low))
+    to = place_of(stones, @number(boundary.high))
     (north, east) = if boundary.is_north { (mm, 0) } else { (0, mm) }
     expect max((to.0 - from.0 - north).abs(), (to.1 - from.1 - east).abs()) <= allowance(mm)
   }
@@ -1108,7 +1162,7 @@ fn Model.check_instruments(self, list: [Text]) {
       .map(kept => kept.latest.shot.boundary)
     setting = @setting(instrument)
     if own.is_empty() and setting == :removed { continue }
-    listed = own.count(boundary => row_for(list, "{boundary.low} {boundary.high}") is not none)
+    listed = own.count(boundary => row_for(list, @words(boundary)) is not none)
     expected.push(
       "{instrument.name} lines={own.size} listed={listed} turn=0.000000 scale={setting.scale}"
     )
@@ -1119,13 +1173,13 @@ fn Model.check_instruments(self, list: [Text]) {
 
 // A field's sides agree with the list, its corners with the stones, and its area with its corners.
 fn Model.check_field(self, plot: Plot, list: [Text], stones: [Text], areas: [Text]) {
-  ring = plot.stones.words().filter_map(word => word.to_int())
+  ring = @ring(plot)
   sides = rows_of("SIDES {plot.name}")
   var is_closed = true
   for at, stone in ring {
     next = ring[(at + 1) % ring.size]
     ends = "{min(stone, next)} {max(stone, next)}"
-    is_measured = @lines.any((boundary, _) => "{boundary.low} {boundary.high}" == ends)
+    is_measured = @lines.any((boundary, _) => @words(boundary) == ends)
     is_listed = row_for(list, ends) is not none
     expect (sides[at] == "{ends} unmeasured") == not is_measured
     expect (sides[at] == "{ends} suspect") == is_listed

@@ -16,6 +16,7 @@ MAX_LINES, MAX_FIELDS, MAX_CORNERS, MAX_BOOK_ROWS = 50_000, 20_000, 200, 1_000
 MAX_CORRECTIONS = 1_000
 PATIENCE = 10  # seconds, for a reply that should take a small part of that
 CREWS = ["asha", "bala", "chitra", "dev"]
+LONGEST_NAME = "c" * 64
 PORT = int(os.environ["PORT"])
 rng = random.Random(1)
 
@@ -23,7 +24,8 @@ rng = random.Random(1)
 @contextmanager
 def server(folder):
     """Ends by killing the server, so whatever comes next has only what was on disk."""
-    tokens = ",".join(f"{name}:the-test-token-of-{name}" for name in CREWS + ["supervisor"])
+    names = CREWS + [LONGEST_NAME, "supervisor"]
+    tokens = ",".join(f"{name}:the-test-token-of-{name}" for name in names)
     command = [os.environ["PROGRAM"], "--listen", f"127.0.0.1:{PORT}", "--data", folder]
     process = subprocess.Popen(command, env={**os.environ, "TOKENS": tokens}, stdout=subprocess.PIPE)
     try:
@@ -169,6 +171,12 @@ def village():
             place = (truth[1][0] + float(north), truth[1][1] + float(east))
             assert math.dist(place, truth[int(stone)]) < 0.03, stone
 
+        began = time.monotonic()
+        assert supervisor.ask(f"RENUMBER {spots[0]} 900001") == "OK lines=4 fields=4"
+        print(f"  RENUMBER: {time.monotonic() - began:.3f} s")
+        for name, _, area in supervisor.rows("AREAS"):
+            assert abs(float(area) - true_area(truth, fields[name])) < 1.5, name
+
 
 def brick_village():
     """The blunders are on any lines at all, so some may only be listed in a later round."""
@@ -310,6 +318,38 @@ def largest_bad_instrument():
     bad_instrument(158)
 
 
+def largest_renumbering():
+    """One stone is in every line and field of a full survey, and each is as large as it can be."""
+    hub, new, others = 999_900_000, 999_999_999, range(999_900_001, 999_900_001 + MAX_LINES)
+    corners = [hub, *others[: MAX_CORNERS - 1]]
+    fields = {f"{number:064}": corners for number in range(MAX_FIELDS)}
+    done = f"OK lines={MAX_LINES} fields={MAX_FIELDS}"
+
+    with server("hub") as supervisor:
+        for instrument in ("p" * 64, "t" * 64):
+            upload([f"{hub} {other} 9999.999 359.999999" for other in others], [LONGEST_NAME], f"with={instrument}")
+        name_fields(fields)
+        sent = supervisor.rows("LINES")
+        moved = [[str(new), *row[1:]] for row in sent]
+        assert supervisor.ask(f"RENUMBER {hub} {others[-1]}") == "ERR clash"
+        began = time.monotonic()
+        with in_good_time("a renumbering"):
+            assert supervisor.ask(f"RENUMBER {hub} {new}") == done
+        taken = time.monotonic() - began
+        print(f"  RENUMBER: {taken:.2f} s")
+
+    with server("hub") as supervisor:
+        assert supervisor.rows("LINES") == moved
+        supervisor.send(f"RENUMBER {new} {hub}")
+        time.sleep(taken * 0.8)  # It may be killed before, during or after its write.
+
+    with server("hub") as supervisor:
+        lines = supervisor.rows("LINES")
+        assert lines in (sent, moved)
+        assert supervisor.ask(f"RENUMBER {new} {hub}") == (done if lines == moved else "ERR missing")
+        assert supervisor.ask(f"RENUMBER {hub} 1") == done
+
+
 def long_traverse():
     """One loop through every stone, which can't tell which of its lines holds a blunder."""
     turns = {stone: stone / MAX_LINES * math.tau for stone in range(1, MAX_LINES + 1)}
@@ -419,7 +459,7 @@ def nonsense():
 
 if __name__ == "__main__":
     quick = [village, numbered_books, long_traverse, ladder, brick_village, two_tapes, eager_crew]
-    quick += [bad_instrument]
+    quick += [bad_instrument, largest_renumbering]
     slow = [sloppy, nonsense, blundered, any_village, largest_bad_instrument]
     for case in slow if "--slow" in sys.argv else quick:
         began = time.monotonic()

@@ -209,6 +209,9 @@ were measured on four cores, with close to 50,000 lines.
 lines of several kilometres. A reply also holds a few megabytes until it has been read, and nothing
 limits a crew's connections, so set `STET_MEMORY` on a small machine.
 
+`RENUMBER` takes about 0.01 s, or 0.4 s for a stone that's in all 50,000 lines and 20,000 fields. Other
+requests wait meanwhile.
+
 ## Why figures are provisional
 Every bad loop has a line on the list, and the map moves no line by more than its allowance. **That
 doesn't put every blunder on the list.** Where two are close together:
@@ -239,6 +242,7 @@ fields. Once the lists were empty, no blunder over 0.37 m was left in any loop.
 - Wherever the list is made: the loop that a line is blamed for is made of saved lines, comes back to
   its start without visiting a stone twice, and misses by more than its tolerance.
 - A survey's lines are in order, so that none comes twice.
+- In `RENUMBER`: each line that has the old number is kept under its own stones.
 
 **Proved,** for a survey that passes all of those checks:
 - A correction adds its turn to the bearing, and scales the distance to the nearest millimetre. A reading
@@ -271,14 +275,19 @@ fields. Once the lists were empty, no blunder over 0.37 m was left in any loop.
   Naming or dropping a field touches nothing else.
 - A correction replaces that instrument's earlier one, unless it's a new one and there's no room, and
   `0 1` leaves it none. That touches no reading, field or count, and no other instrument.
+- A renumbering loses no line and makes none up. Each line that had the old number keeps its crew, and both
+  readings' figures, instruments and starting ends. Each field keeps its name and the order of its corners.
+  No other line or corner changes, nor any count or correction, and nothing has the old number afterward.
+- A renumbering is refused exactly if nothing has the old number, which is `missing`, or the two numbers
+  clash. It then changes nothing.
 - A numbered request is refused for its serial exactly if that isn't one more than its sender's count.
   It then changes nothing, and the refusal has that count. If it's accepted, the count becomes its
   serial, in the same change as its readings.
 - A count only ever goes up, by one, so no serial is accepted twice. A request that's refused or has no
   serial, another name's request, `FIELD` and `DROP` all leave it alone.
 - A request drops a line only if it's the supervisor's order to drop that line, and only the
-  supervisor's requests name or drop a field, or change a correction. A query, such as `SUGGEST`, saves
-  nothing.
+  supervisor's requests name or drop a field, change a correction or renumber a stone. A query, such as
+  `SUGGEST`, saves nothing.
 - A write succeeds only after the store has returned from its change. No change keeps a line under the
   wrong stones.
 
@@ -300,8 +309,10 @@ fields. Once the lists were empty, no blunder over 0.37 m was left in any loop.
 - The figures of `SUGGEST`, which are compared with a plain version, and the counts of `INSTRUMENTS`.
 - That a correction gives the same replies as recalculating and resending its lines, and that they're all
   as before once it's removed.
-- That acknowledged writes survive a crash, that a book is saved whole or not at all, and that one
-  which fits is accepted.
+- The counts in `RENUMBER`'s reply, that a confirmed line stays so, that it works in a full survey, and
+  that no reply shows part of one.
+- That acknowledged writes survive a crash, that a book or a renumbering is saved whole or not at all, and
+  that a book which fits is accepted.
 - That a serial is saved along with its readings through races, crashes and disk failures, and that
   `last=M` is only said once request M is on disk.
 - That replies come in good time, and that one crew's turns don't hold up another's.

@@ -1,5 +1,4 @@
 import server/saved_state { fake_tx, run_rules }
-import ./reading { Stone, ends_of }
 import ./survey { Survey }
 
 const north = Reading { from: 2, to: 1, distance: 100, bearing: 0 }

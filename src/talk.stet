@@ -111,6 +111,11 @@ fn respond(
       and given == correction
   }
 
+  // Only the supervisor's order renumbers a stone, and just as it says.
+  claim before State.renumber(_, change) {
+    caller.is_supervisor() and request is :order(:renumber(given)) and given == change
+  }
+
   match request {
     :line(reading, tags) => {
       save_readings(caller, [reading], tags)

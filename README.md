@@ -236,74 +236,80 @@ fields. Once the lists were empty, no blunder over 0.37 m was left in any loop.
 | 0.3 to 2 m | 72 | 37 | 618 | 3 |
 
 ## How sure it is
-**Checked on every call.** If one of these checks failed, the request would end with no answer.
-- Wherever a map is made, for `AREAS`, `CORNERS` or `STONES`: it stretches no line by more than its
-  allowance. Both ends of a line have the same origin, which is at zero and has no higher a number.
-- Wherever the list is made: the loop that a line is blamed for is made of saved lines, comes back to
-  its start without visiting a stone twice, and misses by more than its tolerance.
-- A survey's lines are in order, so that none comes twice.
-- In `RENUMBER`: each line that has the old number is kept under its own stones.
+Here "the list" is the list of lines to measure again. "The map" is the stones' coordinates, and the lines
+that they come from.
 
-**Proved,** for a survey that passes all of those checks:
+**Checked on every call.** If one of these checks failed, the request would end with no answer. The proofs
+below are about requests that pass them.
+- The map, which is made for `AREAS`, `CORNERS` and `STONES`, stretches no line by more than its allowance.
+  Both ends of a line have the same origin. That origin is at zero, and its number is no higher than theirs.
+- Each listed line is blamed for a real bad loop. The loop is made of saved lines, comes back to its start
+  without visiting a stone twice, and misses by more than its tolerance.
+- No line comes twice in a survey.
+- Each line that `RENUMBER` moves was filed under the two stones of its reading.
+
+**Proved of the list, the map and the areas:**
 - A correction adds its turn to the bearing, and scales the distance to the nearest millimetre. A reading
-  whose instrument has none is used as it was sent, whatever other instruments have. A survey's lines and
-  corrections come from the same saved state.
-- Each line on the map is the latest reading of a saved line, corrected once for its own instrument, with
-  that reading's offset and an allowance of 10 mm plus its share of the corrected length.
-  Each saved line is on the map or on the list, and
-  never on both. A stone with no line on the map has no coordinates.
+  whose instrument has no correction is used as it was sent. The lines and the corrections that go into a
+  reply are from the same moment.
+- Each line on the map is the latest reading of a saved line, corrected once for its own instrument. Its
+  allowance is 10 mm plus its share of the corrected length.
+- Each saved line is on the map or on the list, and never on both. A stone with no line on the map has no
+  coordinates.
 - Every loop on the map closes within the tolerance, however it's walked, and every bad loop of corrected
   readings has a line on the list.
-- Each listed line is on a bad loop, whose miss and tolerance are those that go with it on the list.
-  It's confirmed exactly if its last two readings differ by no more than their two allowances, once each
-  has its own instrument's correction.
-- A field is open exactly while one of its sides is unmeasured or on the list, and never gets an area
+- A listed line's miss and tolerance are those of a bad loop that it's on. It's confirmed exactly if its
+  last two readings differ by no more than their two allowances, once each has its own instrument's
+  correction.
+- A field is open exactly while one of its sides is unmeasured or on the list. It never gets an area
   from sides that miss by more than the tolerance.
-- Otherwise it's crossed exactly if it encloses nothing, or two sides that don't follow each other
-  have a point in common. If it isn't, its area is that of its corners on the map, which are those
-  that `CORNERS` is given.
+- A field that isn't open is crossed exactly if it encloses nothing, or two sides that don't follow each
+  other touch or cross. Otherwise its area is that of its corners on the map, which `CORNERS` also uses.
 - On one map, two fields have identical coordinates for a shared stone.
-- Each row that's made for `AREAS`, `CORNERS` or `STONES`, but for an `open` one, ends with
-  `provisional` exactly if that survey's list has a line on it. No other reply makes a map.
+- Each row of figures that's made for `AREAS`, `CORNERS` or `STONES` ends with `provisional` exactly if the
+  list has a line on it. So does a `crossed` row. No other reply makes a map.
 
-**Proved of the saved data,** taking the store's word for its own operations:
-- A reading that passes the check of its serial is kept, with its sender's name and its instrument, unless
-  the survey is full. The one that it replaces becomes the previous reading and keeps its own instrument,
-  but the same crew's very same figures, with the same instrument and no serial, change nothing. A book
-  that's accepted leaves each line with its last row's reading.
-- Neither touches another line, or any field or correction. Dropping a line takes away just that line.
-  Naming or dropping a field touches nothing else.
-- A correction replaces that instrument's earlier one, unless it's a new one and there's no room, and
-  `0 1` leaves it none. That touches no reading, field or count, and no other instrument.
+**Proved of each change to the saved data,** assuming that Stet's store works as it says. That a request
+makes the change that it asks for, and makes it just once, is only tested.
+- A `LINE` or `BOOK` that's accepted leaves each of its lines with the last reading that it gave, its
+  sender's name and its instrument. That it's accepted whenever its serial is right and there's room is only
+  tested.
+- When a reading is saved, the one that it replaces becomes the previous reading, and keeps its own
+  instrument. But the same crew's very same figures, with the same instrument and no serial, change nothing.
+- Saving readings touches no other line, and no field or correction. Dropping a line takes away just that
+  line. Naming or dropping a field touches nothing else.
+- A correction replaces that instrument's earlier one, and `0 1` removes it. It's refused only if it's a new
+  one and there's no room. It touches no reading, field or serial, and no other instrument.
 - A renumbering loses no line and makes none up. Each line that had the old number keeps its crew, and both
   readings' figures, instruments and starting ends. Each field keeps its name and the order of its corners.
-  No other line or corner changes, nor any count or correction, and nothing has the old number afterward.
-- A renumbering is refused exactly if nothing has the old number, which is `missing`, or the two numbers
-  clash. It then changes nothing.
-- A numbered request is refused for its serial exactly if that isn't one more than its sender's count.
-  It then changes nothing, and the refusal has that count. If it's accepted, the count becomes its
-  serial, in the same change as its readings.
-- A count only ever goes up, by one, so no serial is accepted twice. A request that's refused or has no
-  serial, another name's request, `FIELD` and `DROP` all leave it alone.
-- A request drops a line only if it's the supervisor's order to drop that line, and only the
-  supervisor's requests name or drop a field, change a correction or renumber a stone. A query, such as
-  `SUGGEST`, saves nothing.
-- A write succeeds only after the store has returned from its change. No change keeps a line under the
-  wrong stones.
+  No other line or corner changes, nor any serial or correction, and nothing has the old number afterward.
+- A well-formed renumbering from the supervisor is refused exactly if nothing has the old number, which is
+  `missing`, or the two numbers clash. It then changes nothing.
+- A well-formed request is refused for its serial exactly if that isn't one more than its sender's last. It
+  then changes nothing, and the refusal has that last serial. If it's accepted, its serial is saved in the
+  same change as its readings.
+- A name's last serial only ever goes up, by one, so no serial is accepted twice. A request that's refused or
+  has no serial, another name's request, `FIELD` and `DROP` all leave it alone.
+- Only the supervisor can drop a line, name or drop a field, change a correction or renumber a stone. A line
+  that's dropped is the one that was asked for. A query, such as `SUGGEST`, saves nothing.
+- A write gets `OK` only after the store has finished its change.
+- A line is always filed under the two stones of its latest reading.
 
 **Proved of each connection:**
-- A reply is sent before the next request is carried out.
-- The survey is only copied or worked on during a turn.
+- A reply isn't held back while the next request is carried out.
+- The reply to a query, a `LINE` or a `BOOK` waits for its turn before it's worked out. That turns go by
+  name, so that one crew can't hold up another, is only tested. Saving doesn't wait for a turn, and nor does
+  `RENUMBER`'s search of the survey.
 
-**Only tested:**
-- Which of a bad loop's lines are listed, and that confirming them widens the search. The list is
-  compared with trying every loop of small surveys, both tangled and brick-shaped. A lone blunder is
-  listed whenever it spoils a loop, even if lines are confirmed. If none is, a gross one lists just
-  the lines that all the bad loops share.
+**Only tested,** besides what's named above:
+- Which of a bad loop's lines are listed, their `among`, and that confirming them widens the search. The
+  list is compared with trying every loop of small surveys, both tangled and brick-shaped. A lone blunder is
+  listed whenever it spoils a loop, even if lines are confirmed. If no line is confirmed, a gross blunder
+  lists just the lines that all the bad loops share.
 - That the checks above never fail, that the search ends, and that measuring again empties the list.
-- The trigonometry that turns a reading into an offset, which the proofs take as given.
+- The trigonometry that turns a reading into a northing and an easting, which the proofs take as given.
 - The least squares, whether a line is `open` or `closed`, and that a stone is joined to its origin.
-- Parsing and sign-in, and that a request saves the readings that were sent.
+- Reading requests, and signing in.
 - That the text of each reply shows the list and the map that the proofs are about. The server is
   compared with a plain model, and its replies with each other.
 - The figures of `SUGGEST`, which are compared with a plain version, and the counts of `INSTRUMENTS`.
@@ -311,8 +317,7 @@ fields. Once the lists were empty, no blunder over 0.37 m was left in any loop.
   as before once it's removed.
 - The counts in `RENUMBER`'s reply, that a confirmed line stays so, that it works in a full survey, and
   that no reply shows part of one.
-- That acknowledged writes survive a crash, that a book or a renumbering is saved whole or not at all, and
-  that a book which fits is accepted.
+- That acknowledged writes survive a crash, and that a book or a renumbering is saved whole or not at all.
 - That a serial is saved along with its readings through races, crashes and disk failures, and that
   `last=M` is only said once request M is on disk.
-- That replies come in good time, and that one crew's turns don't hold up another's.
+- That replies come in good time.

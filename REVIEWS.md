@@ -1,5 +1,50 @@
 # Reviews
 
+## 2027-01-08, of 667158e
+**No bug was found.** Two made-up surveys take longer than README.md says, and are the first two gaps below.
+This review looked where the one before it didn't, and that one's twelve gaps still stand.
+
+### What was tried
+All of it was over TCP, against the built server.
+- 600 small villages of uneven fields, at ratios from 100 to 1,000,000. Their coordinates agreed to the
+  millimetre with a direct solution of the least squares. Of 9,000 lone blunders, from twice the allowance
+  up and with none, half or all of the lines confirmed, each was listed exactly when it spoiled a loop.
+- About 80 large surveys, most of them near 50,000 lines, with other ratios, other ways of numbering the
+  stones, misread stone numbers, and blunders that all lie along one seam. Those of uneven fields in a
+  village 2 or 9 km across took at most 1.3 s for a reply.
+- Clients that half-close, use CRLF, trickle their requests, take three minutes over a reply or stay silent
+  for two. Books that are too slow, or have a row more or less than they say. Odd tokens, names and numbers.
+- 9,000 books of 1,000 rows, with a kill after every 1,500. No restart lost a line, and neither memory nor the
+  folder kept growing.
+- Small memory limits, and a query and a shutdown while eight names each had a slow reply under way.
+
+### For the owner to decide
+Each of these was seen. The first two aren't counted as bugs, since no village has those shapes, and NOTES.md
+sets no limit on a reply's time. Their times are from an otherwise idle machine with four cores.
+
+1. **Blunders along one seam make every `LINE` take over a minute.** README.md gives 0.5 to 2 s for as many
+   blunders on random lines, and 30 s as the slowest case that's known.
+   - Take 6 rows of 4,500 stones, numbered row by row from 1. Join each to the next by `60 90`, and to the one
+     in the next row by `60 0`. That's 49,494 lines.
+   - For each `a` from 9021 to 13500, make the line to `a + 4500` a blunder, with a distance of
+     `200 + a * 7919 % 1800` and a bearing of `a * 137 % 360`.
+   - `REMEASURE` rightly lists just those 4,480 lines, but takes 71 s. `LINE 900001 900002 5 0` takes 79 s.
+     With as many such blunders on random lines, `REMEASURE` takes 0.4 s.
+2. **The map can take 55 s with no blunder at all, just from how the stones are numbered.** README.md gives
+   up to 15 s where lines of a metre are mixed with lines of kilometres.
+   - For each `i` from 0 to 16665, join stone `2i + 1` to `2i + 2`, by 1 m plus `i % 5` mm at a bearing of 0.
+   - From `i` = 1, join stones `2i - 1` and `2i` to the ones numbered two higher, at a bearing of 90. Both
+     distances are `1 + i * 7919 % 9000` m, and the even stone's is `i % 7` mm longer.
+   - `STONES` takes 55 s. If one side is numbered first and then the other, it takes 0.1 s. With a road's
+     lengths, 3 to 4 m across and 30 to 300 m along, odd and even sides took about 14 s.
+3. **With too small a `STET_MEMORY`, the survey outgrows the replies.** README.md advises setting it, but gives
+   no size. At `32M`, the 37th book of a grid of 158 by 158 stones was saved, but its connection was reset with
+   no `ERR`. So was each `REMEASURE` and `STONES` after it. `48M` was enough for all 49,612 lines, with no fields.
+4. **A field's name that's used twice loses the first boundary.** `FIELD a 1 2 3` after `FIELD a 1 2 3 4` gets a
+   plain `OK`, as a new field does. No request shows the earlier corners.
+5. **A misspelled instrument is corrected without a word.** If the lines were sent `with=TS1`, `CORRECT ts1 1 1`
+   gets `OK` and corrects none of them. Only `INSTRUMENTS` shows it, by `lines=0`.
+
 ## 2027-01-08, of 997a25b
 **No bug was found.**
 

@@ -893,6 +893,25 @@ test "a line that's renumbered before it's tested is reported missing, but is ke
   })
 }
 
+// ## Replies that say what went wrong
+
+test "a reading that differs from the one that it replaces is reported, and both are shown" {
+  with_server(() => {
+    expect send("asha", "LINE 1 2 100 90 serial=1") == "OK open remeasure=0"
+    expect send("bala", "LINE 2 1 130 270 serial=1") == "OK open remeasure=0 differs=1"
+    expect rows_of("LINES") == ["2 1 130.000 270.000000 bala was=1,2,100.000,90.000000,asha"]
+    expect rows_of("STONES") == ["1 0.000 0.000 origin=1", "2 0.000 130.000 origin=1"]
+
+    // A retry is told again. Readings of about 100 m agree if they're within 120 mm.
+    for (crew, metres) in [("asha", "100.241"), ("asha", "100.241"), ("bala", "100.120")] {
+      expect send(crew, "LINE 1 2 {metres} 90") == "OK open remeasure=0 differs=1"
+    }
+
+    expect send("asha", "LINE 1 2 100 90") == "OK open remeasure=0"
+    expect rows_of("LINES") == ["1 2 100.000 90.000000 asha"]
+  })
+}
+
 // ## The server against a plain model
 // The model calls none of the server's code. Its lines all run due north or east, so it needs no
 // trigonometry either. It knows each stone by its first number, and looks up the one that it has

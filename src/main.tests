@@ -1008,7 +1008,13 @@ fn Shot.row(self, model: Model) -> Text {
 fn Kept.row(self, model: Model) -> Text {
   instrument = @latest.instrument.name
   note = if instrument == @crew.name { "" } else { " with={instrument}" }
-  "{@latest.shot.row(model)} {@crew.name}{note}"
+  was = if @previous is some(earlier) and model.differs(self) {
+    " was={earlier.shot.row(model).replace(" ", ",")},{earlier.instrument.name}"
+  } else {
+    ""
+  }
+
+  "{@latest.shot.row(model)} {@crew.name}{note}{was}"
 }
 
 fn Model.setting(self, instrument: Instrument) -> Setting {
@@ -1026,6 +1032,8 @@ fn Model.is_confirmed(self, kept: Kept) -> Bool {
   latest = @corrected_mm(kept.latest)
   (earlier - latest).abs() <= allowance(earlier) + allowance(latest)
 }
+
+fn Model.differs(self, kept: Kept) -> Bool { kept.previous is not none and not @is_confirmed(kept) }
 
 // Sends a request that has these shots, with any tags between its first line and its rows.
 fn Model.submit(
@@ -1054,6 +1062,15 @@ fn Model.submit(
     (earlier, latest) = (@lines.get(shot.boundary), Taken { shot, instrument })
     if serial is none and earlier?.crew == crew and earlier?.latest == latest { continue }
     @lines[shot.boundary] = Kept { crew, latest, previous: earlier?.latest }
+  }
+
+  count = @lines.count(
+    (boundary, kept) => shots.any(shot => shot.boundary == boundary) and @differs(kept)
+  )
+  expect if count == 0 {
+    not reply.contains("differs")
+  } else {
+    reply.ends_with(" differs={count}")
   }
 }
 

@@ -30,6 +30,7 @@
    readings. Rules 1 to 4 hold of the corrected readings.
 10. A renumbering is saved whole or not at all, even through a crash, and no reply shows part of one.
 11. A renumbering touches no line and no field that didn't have the old number.
+12. `LINES` shows a line's previous reading exactly while that line differs.
 
 ## Other rules
 - A loop's northing and easting are each held to the tolerance separately, so a diagonal miss can pass
@@ -66,6 +67,8 @@
 - Two lines clash in `RENUMBER` even if their figures are the same, or one is on the list.
 - `RENUMBER` has no serial, and a stone's old number isn't remembered. So one that's sent again moves
   whatever has that number by then, and an unnumbered `LINE` that's sent again brings the old number back.
+- `differs=N` goes by the stones that the request named. So a book's line isn't counted if it was dropped or
+  renumbered before the reply was worked out, and is if another crew's reading has made it differ by then.
 - Only a line's last two readings are kept. Dropping the line forgets both.
 - An area is never final. A later line can shift it slightly, or open its field again.
 - A book may have a line twice, and its rows then count as readings in that order. So in a numbered

@@ -39,7 +39,7 @@ Here are two fields side by side, with a 10 m blunder in the line between them:
     42/1 open
     42/2 open
     > LINE 2 5 100.05 0
-    OK closed remeasure=0
+    OK closed remeasure=0 differs=1
     > AREAS
     OK 2
     42/1 closed 10002.00
@@ -57,14 +57,14 @@ n rows.
 | Request | Reply |
 |-|-|
 | `HELLO token` | `OK name`. This has to come first. |
-| `LINE from to metres bearing [serial=N] [with=NAME]` | `OK standing remeasure=N`, where N is the length of the list. It replaces any earlier reading between those stones. |
-| `BOOK n [serial=N] [with=NAME]`, and n rows of `from to metres bearing` | `OK remeasure=N`, or `ERR word row=K` and none is saved. |
+| `LINE from to metres bearing [serial=N] [with=NAME]` | `OK standing remeasure=N [differs=1]`, where N is the length of the list. It replaces any earlier reading between those stones. |
+| `BOOK n [serial=N] [with=NAME]`, and n rows of `from to metres bearing` | `OK remeasure=N [differs=N]`, or `ERR word row=K` and none is saved. |
 | `REMEASURE` | Rows of `stone stone crew among=N miss=M tolerance=T`. The line is one of N that could be why a loop missed by M metres. The row ends with `confirmed` if its last two readings agree. |
 | `AREAS` | Rows of `field closed square-metres`, `field open`, or `field crossed` if its boundary crosses itself. |
 | `SIDES field` | Rows of `stone stone standing`, or `stone stone unmeasured`. |
 | `CORNERS field` | Rows of `stone north east`, or `ERR open`. |
 | `STONES` | Rows of `stone north east origin=S`, in metres from the lowest stone that it's joined to. |
-| `LINES` | Rows of `from to metres bearing crew`, as they were sent. The row ends with `with=NAME` if its instrument isn't named after its crew. |
+| `LINES` | Rows of `from to metres bearing crew [with=NAME] [was=…]`, as they were sent. It has `with=` if its instrument isn't named after its crew, and `was=` if the line differs. |
 | `FIELD name stone stone stone …` | `OK`. It names or replaces a field, by its corners in order. Only the supervisor may. |
 | `DROP LINE stone stone`, `DROP FIELD name` | `OK`. Only the supervisor may. |
 | `INSTRUMENTS` | Rows of `name lines=N listed=N turn=T scale=S`, for each instrument that has a correction or some line's latest reading. It counts those lines, and those of them that are on the list. |
@@ -89,6 +89,26 @@ n rows.
 - After `ERR down`, `ERR busy` or no reply, a write may or may not have been saved, so send it again,
   with the same serial. A `LINE` gets `ERR missing` if it was saved, but the supervisor dropped it, or
   renumbered one of its stones, before it was tested.
+
+## When two readings differ
+A line *differs* if it has two readings and isn't confirmed, under the current corrections. That is, their
+northings or their eastings are further apart than their two allowances. Here Asha sent `LINE 1 2 100 90`,
+and Bala sends:
+
+    > LINE 2 1 130 270
+    OK open remeasure=0 differs=1
+    > LINES
+    OK 1
+    2 1 130.000 270.000000 bala was=1,2,100.000,90.000000,asha
+
+`differs=N` counts the request's own lines that differ when its reply is worked out, each once, even in a
+retry. It's left out if there are none. `was=from,to,metres,bearing,instrument` is the previous reading as
+it was sent, under today's stone numbers.
+- The latest reading is still the one that's used, and differing puts no line on the list. A blunder that
+  has been mended differs too, until another reading confirms the line.
+- **Only a line's last two readings are compared.** A third pushes out the first, so a wrong reading that's
+  confirmed leaves no sign of a good one before it.
+- `ERR serial` has no count, so if a numbered request's reply was lost, look in `LINES`.
 
 ## Serials
 A crew should number each `LINE` and `BOOK`, so that it's safe to send again. Each name counts for

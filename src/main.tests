@@ -57,8 +57,8 @@ test "a crew is told when its line closes a loop, and when the loop is bad" {
     expect send("bala", "LINE 2 5 110 0") == "OK suspect remeasure=1"
 
     // The extra 0.3 m passed in the long loop, but is too much for the western field alone.
-    expect send("bala", "LINE 2 5 100 0") == "OK suspect remeasure=4"
-    expect send("asha", "LINE 4 1 100.1 180") == "OK closed remeasure=0"
+    expect send("bala", "LINE 2 5 100 0") == "OK suspect remeasure=4 differs=1"
+    expect send("asha", "LINE 4 1 100.1 180") == "OK closed remeasure=0 differs=1"
     expect send("supervisor", "REMEASURE") == "OK 0"
   })
 }
@@ -90,7 +90,7 @@ test "if the blamed line is confirmed, the search widens to its loop" {
 test "a lone crew that gets the very same figures can confirm them from the other end" {
   with_server(() => {
     expect send("asha", book(outer_lines + ["1 4 110 0", "3 6 110 0", "2 5 100 0"]))
-      == "OK remeasure=1"
+      == "OK remeasure=1 differs=2"
 
     scenarios.wait(30m)
     expect send("asha", "LINE 2 5 100 0") == "OK suspect remeasure=1"
@@ -100,11 +100,12 @@ test "a lone crew that gets the very same figures can confirm them from the othe
 
 test "an unnumbered retry that comes after another crew's reading replaces it" {
   with_server(() => {
-    for (crew, metres) in [("asha", 110), ("bala", 100), ("asha", 110)] {
-      expect send(crew, "LINE 1 2 {metres} 90") == "OK open remeasure=0"
+    expect send("asha", "LINE 1 2 110 90") == "OK open remeasure=0"
+    for (crew, metres) in [("bala", 100), ("asha", 110)] {
+      expect send(crew, "LINE 1 2 {metres} 90") == "OK open remeasure=0 differs=1"
     }
 
-    expect send("bala", "LINES") == "OK 1\n1 2 110.000 90.000000 asha"
+    expect rows_of("LINES") == ["1 2 110.000 90.000000 asha was=1,2,100.000,90.000000,bala"]
   })
 }
 
@@ -145,11 +146,11 @@ test "fields get their areas only when the line between them is measured well" {
       expect send("asha", "CORNERS west") == "ERR open"
     }
 
-    expect send("bala", "LINE 2 5 100 0") == "OK closed remeasure=0"
+    expect send("bala", "LINE 2 5 100 0") == "OK closed remeasure=0 differs=1"
     expect send("supervisor", "AREAS") == "OK 2\neast closed 10000.00\nwest closed 10000.00"
 
     // A bad reading takes the areas away again.
-    expect send("bala", "LINE 2 5 100 3") == "OK suspect remeasure=1"
+    expect send("bala", "LINE 2 5 100 3") == "OK suspect remeasure=1 differs=1"
     expect send("supervisor", "AREAS") == "OK 2\neast open\nwest open"
   })
 }
@@ -282,7 +283,7 @@ test "the ratio sets the tolerance" {
   scenarios.run(main, settings: arguments + ["--ratio", "10000"], () => {
     sign_in("asha", "asha")
     measure_outer_lines()
-    expect send("asha", "LINE 1 2 100.12 90") == "OK closed remeasure=0"
+    expect send("asha", "LINE 1 2 100.12 90") == "OK closed remeasure=0 differs=1"
     expect send("asha", "LINE 1 2 100.121 90") == "OK suspect remeasure=6"
   })
 }
@@ -291,9 +292,10 @@ test "a new reading replaces the last one of its line, from either end" {
   with_server(() => {
     expect send("asha", "LINE 2 3 50 0") == "OK open remeasure=0"
     expect send("asha", "LINE 1 2 110 90") == "OK open remeasure=0"
-    expect send("bala", "LINE 2 1 100 270:30:00") == "OK open remeasure=0"
+    expect send("bala", "LINE 2 1 100 270:30:00") == "OK open remeasure=0 differs=1"
     expect send("bala", "LINE 2 1 0 0") == "ERR distance"
-    expect send("bala", "LINES") == "OK 2\n2 1 100.000 270.500000 bala\n2 3 50.000 0.000000 asha"
+    expect rows_of("LINES")
+      == ["2 1 100.000 270.500000 bala was=1,2,110.000,90.000000,asha", "2 3 50.000 0.000000 asha"]
   })
 }
 
@@ -401,7 +403,7 @@ test "crews that number their requests can confirm a line, and can't undo a corr
 
     // Another crew has its own count.
     expect send("bala", "LINE 3 6 100 0 serial=2") == "ERR serial last=0"
-    expect send("bala", "LINE 3 6 100 0 serial=1") == "OK closed remeasure=0"
+    expect send("bala", "LINE 3 6 100 0 serial=1") == "OK closed remeasure=0 differs=1"
     areas = "OK 2\neast closed 10000.00\nwest closed 10000.00"
     expect send("bala", "AREAS") == areas
     expect not rows_of("STONES").any(row => row.contains("provisional"))
@@ -410,7 +412,9 @@ test "crews that number their requests can confirm a line, and can't undo a corr
     restart()
     expect send("asha", eastern) == "ERR serial last=3"
     expect send("asha", "AREAS") == areas
-    expect send("asha", "LINES").lines().has("3 6 100.000 0.000000 bala")
+    expect send("asha", "LINES")
+      .lines()
+      .has("3 6 100.000 0.000000 bala was=3,6,110.000,0.000000,asha")
 
     // A malformed reading is reported first, and no refusal uses up a serial.
     expect send("asha", "LINE 6 7 50 90 serial=0") == "ERR args"
@@ -625,7 +629,7 @@ test "an instrument has a row while it has a correction, or some line's latest r
       "tape lines=1 listed=1 turn=0.000000 scale=1.000000",
     ]
 
-    expect send("asha", "LINE 2 5 100 0") == "OK closed remeasure=0"
+    expect send("asha", "LINE 2 5 100 0") == "OK closed remeasure=0 differs=1"
     expect rows_of("INSTRUMENTS") == ["asha lines=7 listed=0 turn=0.000000 scale=1.000000"]
     expect send("supervisor", "CORRECT tape -0 0.9") == "OK"
     expect rows_of("INSTRUMENTS")[1] == "tape lines=0 listed=0 turn=0.000000 scale=0.900000"
@@ -706,9 +710,9 @@ test "an instrument's error is found, corrected and put back" {
     ]
 
     // That line's two readings agree once they're corrected.
-    expect send("asha", "LINE 1 5 110 0") == "OK suspect remeasure=3"
+    expect send("asha", "LINE 1 5 110 0") == "OK suspect remeasure=3 differs=1"
     expect rows_of("REMEASURE")[2] == "5 6 bala among=3 miss=10.000 tolerance=0.245 confirmed"
-    expect send("asha", "LINE 1 5 100 0") == "OK closed remeasure=0"
+    expect send("asha", "LINE 1 5 100 0") == "OK closed remeasure=0 differs=1"
 
     // Removing the correction brings the error back.
     expect send("supervisor", "CORRECT bala 0 1") == "OK"
@@ -764,7 +768,7 @@ test "a stone's lines and fields follow it to its new number" {
     expect send("bala", "LINE 3 6 100 0 serial=2 with=ts1") == "OK closed remeasure=0"
     expect send("supervisor", "RENUMBER 3 9") == "OK lines=2 fields=1"
     expect last_row_of("LINES") == "9 6 100.000 0.000000 bala with=ts1"
-    expect send("asha", "LINE 2 9 110 90") == "OK suspect remeasure=3"
+    expect send("asha", "LINE 2 9 110 90") == "OK suspect remeasure=3 differs=1"
     expect rows_of("REMEASURE") == [
       "2 9 asha among=3 miss=10.000 tolerance=0.245",
       "5 6 bala among=3 miss=10.000 tolerance=0.245",
@@ -772,7 +776,7 @@ test "a stone's lines and fields follow it to its new number" {
     ]
 
     // The origin moves to the stone that's now the lowest.
-    expect send("asha", "LINE 2 9 100 90 serial=2") == "OK closed remeasure=0"
+    expect send("asha", "LINE 2 9 100 90 serial=2") == "OK closed remeasure=0 differs=1"
     expect send("supervisor", "RENUMBER 1 10") == "OK lines=2 fields=1"
     restart()
     expect rows_of("STONES")[0] == "2 0.000 0.000 origin=2"
@@ -909,6 +913,50 @@ test "a reading that differs from the one that it replaces is reported, and both
 
     expect send("asha", "LINE 1 2 100 90") == "OK open remeasure=0"
     expect rows_of("LINES") == ["1 2 100.000 90.000000 asha"]
+  })
+}
+
+test "a book counts each of its own lines that differ once, under the corrections of the moment" {
+  with_server(() => {
+    expect send("asha", book(["7 8 100 0", "7 8 110 0"])) == "OK remeasure=0 differs=1"
+    expect send("asha", "BOOK 2 with=ts1\n2 3 102 0\n3 4 102 270") == "OK remeasure=0"
+    for _ in 0..2 {
+      expect send("bala", "BOOK 4 with=ts2\n2 3 90 0\n2 3 100 0\n3 4 100 270\n4 1 100 180")
+        == "OK remeasure=0 differs=2"
+    }
+
+    rows = rows_of("LINES")
+    expect rows[1..3] == [
+      "2 3 100.000 0.000000 bala with=ts2 was=2,3,90.000,0.000000,ts2",
+      "3 4 100.000 270.000000 bala with=ts2 was=3,4,102.000,270.000000,ts1",
+    ]
+    expect send("supervisor", "CORRECT ts1 0 0.980392") == "OK"
+    expect rows_of("LINES")[1..3] == [rows[1], "3 4 100.000 270.000000 bala with=ts2"]
+    expect send("supervisor", "CORRECT ts1 0 1.01") == "OK"
+    expect rows_of("LINES") == rows
+  })
+}
+
+test "a turn can make the very same figures differ" {
+  with_server(() => {
+    expect send("asha", "LINE 1 2 100 90") == "OK open remeasure=0"
+    expect send("bala", "LINE 1 2 100 90") == "OK open remeasure=0"
+    expect send("supervisor", "CORRECT {each("asha", "bala")} 1 1") == "OK"
+    expect rows_of("LINES") == ["1 2 100.000 90.000000 bala was=1,2,100.000,90.000000,asha"]
+    expect send("bala", "LINE 1 2 100 90") == "OK open remeasure=0 differs=1"
+  })
+}
+
+test "of two crews that disagree at the same time, the later is always told" {
+  with_server(() => {
+    replies = race([("asha", "LINE 1 2 100 90"), ("bala", "LINE 1 2 130 90")])
+    later = rows_of("LINES")[0]
+    if later == "1 2 100.000 90.000000 asha was=1,2,130.000,90.000000,bala" {
+      expect replies[0] == "OK open remeasure=0 differs=1"
+    } else {
+      expect later == "1 2 130.000 90.000000 bala was=1,2,100.000,90.000000,asha"
+      expect replies[1] == "OK open remeasure=0 differs=1"
+    }
   })
 }
 

@@ -4,10 +4,10 @@ import ./field { Field }
 import ./geometry { Offset }
 import ./instruments
 import ./plan { Plan }
-import ./reading { Ends, Metres }
+import ./reading { Metres, Reading }
 import ./rejection { Rejection }
 import ./screening { Suspect }
-import ./state { Renumbered }
+import ./state { Measured, Renumbered }
 import ./suggestion
 import ./survey { Survey }
 
@@ -37,18 +37,34 @@ pub fn lines(survey: Survey) -> Text {
   listing(survey.lines.map(line => {
     reading = line.latest
     note = if line.instrument() == line.crew { "" } else { " with={line.instrument()}" }
-    "{reading.from} {reading.to} {reading.distance} {reading.bearing} {line.crew}{note}"
+    was = differing_reading(survey, line)
+    "{reading.from} {reading.to} {reading.distance} {reading.bearing} {line.crew}{note}{was}"
   }))
 }
 
-// What a crew is told about the line that it has just sent.
-pub fn verdict(survey: Survey, ends: Ends) -> Text {
-  screening = survey.screen()
-  standing = screening.standing(ends) else fail Rejection.missing
-  "OK {standing.name} remeasure={screening.suspects().size}"
+fn differing_reading(survey: Survey, line: Measured) -> Text {
+  if line.previous is some(was) and survey.differs(line) {
+    " was={was.from},{was.to},{was.distance},{was.bearing},{line.previous_instrument()}"
+  } else {
+    ""
+  }
 }
 
-pub fn book_verdict(survey: Survey) -> Text { "OK remeasure={survey.suspects().size}" }
+// What a crew is told about the line that it has just sent.
+pub fn verdict(survey: Survey, sent: Reading) -> Text {
+  screening = survey.screen()
+  standing = screening.standing(sent.ends()) else fail Rejection.missing
+  "OK {standing.name} remeasure={screening.suspects().size}{differences(survey, [sent])}"
+}
+
+pub fn book_verdict(survey: Survey, sent: [Reading]) -> Text {
+  "OK remeasure={survey.suspects().size}{differences(survey, sent)}"
+}
+
+fn differences(survey: Survey, sent: [Reading]) -> Text {
+  count = survey.count_differing(sent)
+  if count == 0 { "" } else { " differs={count}" }
+}
 
 pub fn renumbered(counts: Renumbered) -> Text { "OK lines={counts.lines} fields={counts.fields}" }
 

@@ -5,7 +5,7 @@ import ./field { Field }
 import ./line { Line, Ratio, Walk, walk_of }
 import ./loops { Leg }
 import ./plan { Plan, has_no_bad_loop }
-import ./reading { Ends }
+import ./reading { Ends, Reading }
 import ./screening { Screening, Suspect }
 import ./state { Measured, State }
 
@@ -72,6 +72,21 @@ fn Survey.line_of(self, measured: Measured) -> Line {
   previous =
     measured.previous.map(earlier => @correction_of(measured.previous_instrument()).apply(earlier))
   line.of(latest, @ratio, previous)
+}
+
+// Whether the line has two readings, and they don't confirm each other.
+pub fn Survey.differs(self, measured: Measured) -> Bool {
+  measured.previous is not none and not @line_of(measured).is_confirmed
+}
+
+// How many of the lines that these readings are of now differ.
+pub fn Survey.count_differing(self, sent: [Reading]) -> Size {
+  claim result == @lines.count(measured => {
+    sent.any(reading => reading.ends() == measured.latest.ends()) and @differs(measured)
+  })
+
+  wanted = Set.of(sent.map(reading => reading.ends()))
+  @lines.count(measured => wanted.has(measured.latest.ends()) and @differs(measured))
 }
 
 pub fn Survey.screen(self) -> Screening {

@@ -120,12 +120,15 @@ fn respond(
     :line(reading, tags) => {
       save_readings(caller, [reading], tags)
       in_turn(caller, state => {
-        report(Survey(state, ratio), survey => replies.verdict(survey, reading.ends()))
+        report(Survey(state, ratio), survey => replies.verdict(survey, reading))
       })
     }
     :book(row_count, tags) => {
-      save_readings(caller, read_book(edit connection, row_count), tags)
-      in_turn(caller, state => report(Survey(state, ratio), replies.book_verdict))
+      readings = read_book(edit connection, row_count)
+      save_readings(caller, readings, tags)
+      in_turn(caller, state => {
+        report(Survey(state, ratio), survey => replies.book_verdict(survey, readings))
+      })
     }
     :order(order) => {
       if not caller.is_supervisor() { fail Rejection.denied }

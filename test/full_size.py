@@ -68,6 +68,7 @@ class Client:
     def send_book(self, rows, tags=""):
         reply = self.ask("\n".join([f"BOOK {len(rows)} {tags}"] + rows))
         assert reply.startswith("OK "), reply
+        return reply
 
 
 def in_parallel(names, items, send):
@@ -162,7 +163,7 @@ def village():
         crew, began = Client("asha"), time.monotonic()
         for done, line in enumerate(listed, 1):
             reply = crew.ask(f"LINE {measure(truth, *line)}")
-            assert reply == f"OK closed remeasure={len(listed) - done}", reply
+            assert reply == f"OK closed remeasure={len(listed) - done} differs=1", reply
         print(f"  LINE: {(time.monotonic() - began) / len(listed):.3f} s each")
 
         for name, _, area in supervisor.rows("AREAS"):
@@ -227,7 +228,7 @@ def numbered_books():
         assert crew.ask(f"BOOK 2 serial={count + 1}\n{rows}") == "ERR full"
         assert crew.ask(f"LINE 900001 900002 5 0 serial={count + 1}") == "ERR full"
         assert [row[2] for row in supervisor.rows("LINES")] == ["100.000"] * MAX_LINES
-        assert crew.ask(f"LINE 1 2 500 0 serial={count + 1}") == "OK open remeasure=0"
+        assert crew.ask(f"LINE 1 2 500 0 serial={count + 1}") == "OK open remeasure=0 differs=1"
 
 
 def rounded(number, places):
@@ -350,6 +351,25 @@ def largest_renumbering():
         assert supervisor.ask(f"RENUMBER {hub} 1") == done
 
 
+def largest_differences():
+    """Every line of a full survey differs, and its row is as long as it can be."""
+    firsts, earlier, later = range(999_900_000, 999_900_000 + MAX_LINES), "p" * 64, "t" * 64
+    readings = [f"{stone + 1} {stone} 10000.000 359.999999" for stone in firsts]
+    with server("differences") as supervisor:
+        upload([f"{stone} {stone + 1} 10000 359.999999" for stone in firsts], tags=f"with={earlier}")
+        crew, began = Client(LONGEST_NAME), time.monotonic()
+        for at in range(0, MAX_LINES, MAX_BOOK_ROWS):
+            reply = crew.send_book(readings[at : at + MAX_BOOK_ROWS], f"with={later}")
+            assert reply == f"OK remeasure=0 differs={MAX_BOOK_ROWS}", reply
+        print(f"  BOOK: {(time.monotonic() - began) * MAX_BOOK_ROWS / MAX_LINES:.3f} s each")
+
+        with in_good_time("the lines"):
+            rows = supervisor.rows("LINES")
+        for stone, reading, row in zip(firsts, readings, rows, strict=True):
+            was = f"was={stone},{stone + 1},10000.000,359.999999,{earlier}"
+            assert row == [*reading.split(), LONGEST_NAME, f"with={later}", was], row
+
+
 def long_traverse():
     """One loop through every stone, which can't tell which of its lines holds a blunder."""
     turns = {stone: stone / MAX_LINES * math.tau for stone in range(1, MAX_LINES + 1)}
@@ -459,7 +479,7 @@ def nonsense():
 
 if __name__ == "__main__":
     quick = [village, numbered_books, long_traverse, ladder, brick_village, two_tapes, eager_crew]
-    quick += [bad_instrument, largest_renumbering]
+    quick += [bad_instrument, largest_renumbering, largest_differences]
     slow = [sloppy, nonsense, blundered, any_village, largest_bad_instrument]
     for case in slow if "--slow" in sys.argv else quick:
         began = time.monotonic()

@@ -960,6 +960,16 @@ test "of two crews that disagree at the same time, the later is always told" {
   })
 }
 
+test "a field that's named again tells the corners that it had" {
+  with_server(() => {
+    expect send("supervisor", "FIELD a 1 2 3") == "OK"
+    expect send("supervisor", "FIELD a 1 2 3 4") == "OK was=1,2,3"
+    expect send("supervisor", "FIELD a 1 2 3 4") == "OK"
+    expect send("supervisor", "FIELD a 2 3 4 1") == "OK was=1,2,3,4"
+    expect rows_of("SIDES a")[0] == "2 3 unmeasured"
+  })
+}
+
 // ## The server against a plain model
 // The model calls none of the server's code. Its lines all run due north or east, so it needs no
 // trigonometry either. It knows each stone by its first number, and looks up the one that it has

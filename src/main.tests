@@ -1013,6 +1013,10 @@ table Setting | scale: Str | millionths: Int {
   stretched   | "1.001105" | 1_001_105
 }
 
+// A plot's corners, from any one of them and in either direction.
+data Outline { plot: Plot, start: Site = 1, is_reversed: Bool = false }
+
+type Holder = a | b | c
 type Site = Int where 1 <= it <= 6
 type Number = Int where 1 <= it <= 9
 type Crew = asha | bala
@@ -1027,8 +1031,8 @@ type Action =
   | line(Sender, Shot, Numbering?)
   | book(Sender, Shots, Numbering?)
   | drop_line(Boundary)
-  | name(Plot)
-  | drop_field(Plot)
+  | name(Holder, Outline)
+  | drop_field(Holder)
   | correct(Instrument, Setting)
   | renumber(Site, Number)
   | power_loss
@@ -1037,7 +1041,7 @@ type Actions = List<Action> where it.size <= 10
 
 data Model {
   lines: Map<Boundary, Kept> = Map(),
-  plots: Set<Plot> = Set(),
+  fields: Map<Holder, Outline> = Map(),
   serials: Map<Crew, Int> = Map(),
   settings: Map<Instrument, Setting> = Map(),
   numbers: List<Int> = [1, 2, 3, 4, 5, 6],
@@ -1052,8 +1056,15 @@ fn Model.ends(self, boundary: Boundary) -> (Int, Int) {
 
 fn Model.words(self, boundary: Boundary) -> Text { "{@ends(boundary).0} {@ends(boundary).1}" }
 
-fn Model.ring(self, plot: Plot) -> List<Int> {
-  plot.stones.words().filter_map(word => word.to_int()).map(site => @number(site))
+fn Model.ring(self, outline: Outline) -> List<Int> {
+  stones = outline.plot.stones.words().filter_map(word => word.to_int()).map(site => @number(site))
+  skipped = (outline.start - 1) % stones.size
+  ring = stones[skipped..] + stones[..skipped]
+  if outline.is_reversed { ring.reversed() } else { ring }
+}
+
+fn Model.corner_words(self, outline: Outline) -> List<Text> {
+  @ring(outline).map(stone => "{stone}")
 }
 
 fn Shot.row(self, model: Model) -> Text {
@@ -1140,24 +1151,28 @@ fn Model.neighbors(self, stone: Int) -> List<Int> {
     .map(((a, b)) => a + b - stone)
 }
 
-fn Model.plots_with(self, stone: Int) -> List<Plot> {
-  @plots.keys().filter(plot => @ring(plot).has(stone))
+fn Model.fields_with(self, stone: Int) -> List<Holder> {
+  @fields.filter_map((holder, outline) => if @ring(outline).has(stone) {
+    some(holder)
+  } else {
+    none
+  })
 }
 
 fn Model.renumber(edit self, site: Site, wanted: Int) {
   stone = @number(site)
   request = "RENUMBER {stone} {wanted}"
-  (neighbors, plots) = (@neighbors(stone), @plots_with(stone))
+  (neighbors, fields) = (@neighbors(stone), @fields_with(stone))
   if stone == wanted {
     expect send("supervisor", request) == "ERR stone"
-  } else if neighbors.is_empty() and plots.is_empty() {
+  } else if neighbors.is_empty() and fields.is_empty() {
     expect send("supervisor", request) == "ERR missing"
   } else if neighbors.any(other => other == wanted or @neighbors(wanted).has(other))
-      or plots.any(plot => @plots_with(wanted).has(plot)) {
+      or fields.any(holder => @fields_with(wanted).has(holder)) {
     expect send("supervisor", request) == "ERR clash"
-  } else if @neighbors(wanted).is_empty() and @plots_with(wanted).is_empty() {
+  } else if @neighbors(wanted).is_empty() and @fields_with(wanted).is_empty() {
     // The model's stones are all apart, so it's left to state.tests to make two of them one.
-    expect send("supervisor", request) == "OK lines={neighbors.size} fields={plots.size}"
+    expect send("supervisor", request) == "OK lines={neighbors.size} fields={fields.size}"
     if @numbers.find(wanted) is some(unused) { @numbers[unused] = stone }
     @numbers[site - 1] = wanted
   }
@@ -1177,14 +1192,15 @@ fn Model.act(edit self, action: Action) {
       expect send("supervisor", "DROP LINE {@number(boundary.high)} {@number(boundary.low)}")
         == expected
     }
-    :name(plot) => {
-      stones = @ring(plot).map(stone => "{stone}").join(" ")
-      expect send("supervisor", "FIELD {plot.name} {stones}") == "OK"
-      @plots.add(plot)
+    :name(holder, outline) => {
+      (was, now) = (@corner_words(@fields.get(holder) else outline), @corner_words(outline))
+      expect send("supervisor", "FIELD {holder.name} {now.join(" ")}")
+        == if was == now { "OK" } else { "OK was={was.join(",")}" }
+      @fields[holder] = outline
     }
-    :drop_field(plot) => {
-      expected = if @plots.swap_remove(plot) { "OK" } else { "ERR missing" }
-      expect send("supervisor", "DROP FIELD {plot.name}") == expected
+    :drop_field(holder) => {
+      expected = if @fields.swap_remove(holder) is none { "ERR missing" } else { "OK" }
+      expect send("supervisor", "DROP FIELD {holder.name}") == expected
     }
     :correct(instrument, setting) => {
       expect send("supervisor", "CORRECT {instrument.name} 0 {setting.scale}") == "OK"
@@ -1266,9 +1282,10 @@ fn Model.check_instruments(self, list: [Text]) {
 }
 
 // A field's sides agree with the list, its corners with the stones, and its area with its corners.
-fn Model.check_field(self, plot: Plot, list: [Text], stones: [Text], areas: [Text]) {
-  ring = @ring(plot)
-  sides = rows_of("SIDES {plot.name}")
+fn Model.check_field(self, holder: Holder, list: [Text], stones: [Text], areas: [Text]) {
+  outline = @fields.get(holder) else panic("the field has been named")
+  ring = @ring(outline)
+  sides = rows_of("SIDES {holder.name}")
   var is_closed = true
   for at, stone in ring {
     next = ring[(at + 1) % ring.size]
@@ -1281,11 +1298,11 @@ fn Model.check_field(self, plot: Plot, list: [Text], stones: [Text], areas: [Tex
   }
 
   if not is_closed {
-    expect areas.has("{plot.name} open") and send("asha", "CORNERS {plot.name}") == "ERR open"
+    expect areas.has("{holder.name} open") and send("asha", "CORNERS {holder.name}") == "ERR open"
     return
   }
 
-  corners = figures_of("CORNERS {plot.name}", list)
+  corners = figures_of("CORNERS {holder.name}", list)
   var twice = 0
   for at, stone in ring {
     expect corners[at].starts_with("{stone} ")
@@ -1294,13 +1311,13 @@ fn Model.check_field(self, plot: Plot, list: [Text], stones: [Text], areas: [Tex
     twice += here.1 * next.0 - here.0 * next.1
   }
 
-  hundredths = (twice + 10_000) / 20_000
-  expect areas.has("{plot.name} closed {hundredths / 100}.{(hundredths % 100).zero_pad(2)}")
+  hundredths = (twice.abs() + 10_000) / 20_000
+  expect areas.has("{holder.name} closed {hundredths / 100}.{(hundredths % 100).zero_pad(2)}")
 }
 
 test "the replies agree with a plain model, and with each other" (actions: Actions) {
   // It starts with every field closed, which random actions would seldom reach.
-  var opening = Plot.all.map(plot => Action.name(plot))
+  var opening = Plot.all.map(plot => Action.name(Holder.all[Int(plot)], Outline { plot }))
   for boundary in Boundary.all {
     opening.push(
       :line(
@@ -1321,8 +1338,8 @@ test "the replies agree with a plain model, and with each other" (actions: Actio
       (stones, areas) = (figures_of("STONES", list), figures_of("AREAS", list))
       model.check_lines(list, stones)
       model.check_instruments(list)
-      expect areas.size == model.plots.size
-      for plot in model.plots { model.check_field(plot, list, stones, areas) }
+      expect areas.size == model.fields.size
+      for holder, _ in model.fields { model.check_field(holder, list, stones, areas) }
     }
   })
 }

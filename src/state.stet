@@ -241,6 +241,8 @@ pub fn State.drop_field(edit self, name: Str) {
 
 pub fn State.field(self, name: Str) -> Field { @fields.get(name) else fail Rejection.missing }
 
+pub spec fn State.named(self, name: Str) -> Field? { @fields.row(name) }
+
 pub fn State.all_fields(self) -> List<(Text, Field)> { @fields.all().to_list() }
 
 // How many lines and fields had the old number.

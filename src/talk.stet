@@ -160,6 +160,13 @@ fn save_readings(caller: Caller, readings: [Reading], tags: Tags) {
 
 // Returns the reply, which mustn't be sent until the change is saved.
 fn carry_out(edit state: State, order: Order) -> Text {
+  // No order changes a field's corners with just a plain OK.
+  claim if succeeds and result == "OK" {
+    every name: Text {
+      if (old state).named(name) is some(was) and state.named(name) is some(now) { now == was }
+    }
+  }
+
   match order {
     :put_field(name, field) => state.put_field(name, field)
     :drop_field(name) => state.drop_field(name)

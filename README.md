@@ -65,7 +65,7 @@ n rows.
 | `CORNERS field` | Rows of `stone north east`, or `ERR open`. |
 | `STONES` | Rows of `stone north east origin=S`, in metres from the lowest stone that it's joined to. |
 | `LINES` | Rows of `from to metres bearing crew [with=NAME] [was=…]`, as they were sent. It has `with=` if its instrument isn't named after its crew, and `was=` if the line differs. |
-| `FIELD name stone stone stone …` | `OK`. It names or replaces a field, by its corners in order. Only the supervisor may. |
+| `FIELD name stone stone stone …` | `OK [was=stone,stone,…]`. It names or replaces a field, by its corners in order. Only the supervisor may. |
 | `DROP LINE stone stone`, `DROP FIELD name` | `OK`. Only the supervisor may. |
 | `INSTRUMENTS` | Rows of `name lines=N listed=N turn=T scale=S`, for each instrument that has a correction or some line's latest reading. It counts those lines, and those of them that are on the list. |
 | `SUGGEST instrument` | `OK turn=T scale=S fields=N remeasure=M`, or `ERR unclear`. That correction comes from N fields, and would leave M lines on the list. Nothing is saved. |
@@ -74,6 +74,8 @@ n rows.
 
 - While any line of the survey is on the list, each `closed` or `crossed` row of `AREAS`, and each row
   of `CORNERS` and `STONES`, ends with the word `provisional`. While the list is empty, none does.
+- If `FIELD` replaces a field, `was=` has the earlier corners in their order, unless they're the very same
+  in the very same order. **They're told only once,** and aren't kept, so a lost reply loses them too.
 - A line's standing is `suspect` if it's on the list, `closed` if it's in a loop of lines that aren't,
   and otherwise `open`. If every line that's blamed for a loop is confirmed, the whole loop is listed.
 - Stones go from 1 to 999999999. A distance is up to 10,000 m, to three places. A bearing is clockwise
@@ -298,6 +300,7 @@ makes the change that it asks for, and makes it just once, is only tested.
   instrument. But the same crew's very same figures, with the same instrument and no serial, change nothing.
 - Saving readings touches no other line, and no field or correction. Dropping a line takes away just that
   line. Naming or dropping a field touches nothing else.
+- None of the supervisor's requests changes a field's corners with just a plain `OK`.
 - A correction replaces that instrument's earlier one, and `0 1` removes it. It's refused only if it's a new
   one and there's no room. It touches no reading, field or serial, and no other instrument.
 - A renumbering loses no line and makes none up. Each line that had the old number keeps its crew, and both

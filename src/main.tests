@@ -970,6 +970,18 @@ test "a field that's named again tells the corners that it had" {
   })
 }
 
+test "when two fields race for one name, just the later is told the other's corners" {
+  with_server(() => {
+    sign_in("second", "supervisor")
+    replies = race([("supervisor", "FIELD a 1 2 3"), ("second", "FIELD a 4 5 6")])
+    expect if rows_of("SIDES a")[0] == "4 5 unmeasured" {
+      replies == ["OK", "OK was=1,2,3"]
+    } else {
+      replies == ["OK was=4,5,6", "OK"]
+    }
+  })
+}
+
 // ## The server against a plain model
 // The model calls none of the server's code. Its lines all run due north or east, so it needs no
 // trigonometry either. It knows each stone by its first number, and looks up the one that it has

@@ -66,6 +66,11 @@ fn differences(survey: Survey, sent: [Reading]) -> Text {
   if count == 0 { "" } else { " differs={count}" }
 }
 
+pub fn field_named(replaced: Field?) -> Text {
+  was = replaced else return "OK"
+  "OK was={was.stones.map(stone => "{stone}").join(",")}"
+}
+
 pub fn renumbered(counts: Renumbered) -> Text { "OK lines={counts.lines} fields={counts.fields}" }
 
 pub fn remeasure(survey: Survey) -> Text {

@@ -211,7 +211,14 @@ pub fn State.all_lines(self) -> List<Measured> {
 
 pub spec fn State.line(self, ends: Ends) -> Measured? { @lines.row(ends) }
 
-pub fn State.put_field(edit self, name: Str, take field: Field) {
+// Returns the field that it replaced, unless that was the very same.
+pub fn State.put_field(edit self, name: Str, take field: Field) -> Field? {
+  spec was = (old @fields).get(name)
+
+  claim if succeeds {
+    result == if was == old field { none } else { was }
+  }
+
   // The field is kept unless there's no room for it, and nothing else is touched.
   claim succeeds == ((old @fields).has(name) or (old @fields).size() < max_fields)
   claim @fields.get(name) == if succeeds { some(old field) } else { none }
@@ -222,7 +229,10 @@ pub fn State.put_field(edit self, name: Str, take field: Field) {
   claim identical(self, State { ..old self, fields: @fields })
 
   if @fields.size() >= max_fields and not @fields.has(name) { fail Rejection.full }
+  earlier = @fields.get(name)
+  replaced = if earlier == field { none } else { earlier }
   @fields.put(name, field)
+  replaced
 }
 
 pub fn State.drop_field(edit self, name: Str) {

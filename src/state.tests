@@ -180,7 +180,7 @@ test "a renumbering that would lose a line is refused" {
 test "a renumbering that would give a field the same corner twice is refused" {
   var state = with_lines([(1, 2)])
   stones: List<Stone> = each([2, 9, 3], [9, 3, 2, 4])
-  state.put_field("both", Field { stones })
+  _ = state.put_field("both", Field { stones })
   expect state.renumber(two_to_nine) fails :clash
   expect state.all_lines()[0].latest.ends() == (1, 2) and state.field("both").stones == stones
 }
@@ -205,7 +205,7 @@ fn replayed(history: History, triangles: Triangles, numbers: [Stone]) -> State {
 
   for at, (a, b, c) in triangles {
     stones: List<Stone> = [numbers[a - 1], numbers[b - 1], numbers[c - 1]]
-    if Set.of(stones).size == 3 { state.put_field("{at}", Field { stones }) }
+    if Set.of(stones).size == 3 { _ = state.put_field("{at}", Field { stones }) }
   }
 
   state

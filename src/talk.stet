@@ -168,7 +168,7 @@ fn carry_out(edit state: State, order: Order) -> Text {
   }
 
   match order {
-    :put_field(name, field) => state.put_field(name, field)
+    :put_field(name, field) => return replies.field_named(state.put_field(name, field))
     :drop_field(name) => state.drop_field(name)
     :drop_line(ends) => state.drop_line(ends)
     :correct(instrument, correction) => state.correct(instrument, correction)

@@ -349,6 +349,7 @@ def largest_renumbering():
         assert lines in (sent, moved)
         assert supervisor.ask(f"RENUMBER {new} {hub}") == (done if lines == moved else "ERR missing")
         assert supervisor.ask(f"RENUMBER {hub} 1") == done
+        assert supervisor.ask(f"FIELD {0:064} 1 2 3") == f"OK was=1,{','.join(map(str, corners[1:]))}"
 
 
 def largest_differences():

@@ -982,6 +982,28 @@ test "when two fields race for one name, just the later is told the other's corn
   })
 }
 
+fn measure_square() {
+  expect send("asha", book(["1 2 100 90", "2 3 100 0", "3 4 100 270", "4 1 100 180"]))
+    == "OK remeasure=0"
+}
+
+test "closed fields that have the same sides are marked as duplicates" {
+  with_server(() => {
+    measure_square()
+    for field in ["a 1 2 3 4", "b 4 3 2 1", "c 1 2 4 3"] {
+      expect send("supervisor", "FIELD {field}") == "OK"
+    }
+
+    expect rows_of("AREAS")
+      == ["a closed 10000.00 duplicate", "b closed 10000.00 duplicate", "c open"]
+
+    expect send("bala", book(["7 8 10 0", "8 9 10 0", "9 7 10 0"])) == "OK remeasure=3"
+    expect rows_of("AREAS")[0] == "a closed 10000.00 duplicate provisional"
+    expect send("supervisor", "DROP FIELD b") == "OK"
+    expect rows_of("AREAS")[0] == "a closed 10000.00 provisional"
+  })
+}
+
 // ## The server against a plain model
 // The model calls none of the server's code. Its lines all run due north or east, so it needs no
 // trigonometry either. It knows each stone by its first number, and looks up the one that it has

@@ -1,4 +1,5 @@
 // These tests run the real main on a simulated network, disk and clock.
+import random
 import tasks
 import server/scenarios {
   checkpoint, close, power_loss, send_sigterm, set_disk_fault, start, write_bytes,
@@ -1004,6 +1005,52 @@ test "closed fields that have the same sides are marked as duplicates" {
   })
 }
 
+// Northings and eastings in metres. The fourth stone is inside the first three, so the same stones
+// can enclose different land.
+const five_places: List<(F64, F64)> = [(0, 0), (0, 100), (100, 0), (20, 30), (110, 120)]
+
+// Every two of those stones get a line, except the last two.
+fn measure_five_stones() {
+  var rows = List<Text>()
+  for from in 0..3 {
+    for to in from + 1..5 {
+      north = five_places[to].0 - five_places[from].0
+      east = five_places[to].1 - five_places[from].1
+      bearing = (east.atan2(north).to_degrees() + 360.0) % 360.0
+      rows.push("{from + 1} {to + 1} {north.hypot(east).to_fixed(3)} {bearing.to_fixed(6)}")
+    }
+  }
+
+  expect send("asha", book(rows)) == "OK remeasure=0"
+}
+
+fn set_of_sides(ring: [Int]) -> Set<(Int, Int)> {
+  Set.of(List.filled_by(ring.size, at => {
+    next = ring[(at + 1) % ring.size]
+    (min(ring[at], next), max(ring[at], next))
+  }))
+}
+
+test "a field is a duplicate exactly if it's closed and another has its set of sides" (seed: Int) {
+  with_server(() => {
+    measure_five_stones()
+    var rng = random.new(seed), rings = List<List<Int>>()
+    for number in 10..50 {
+      var ring: List<Int> = [1, 2, 3, 4, 5]
+      rng.shuffle(edit ring)
+      ring.truncate(3 + rng.below(3))
+      expect send("supervisor", "FIELD {number} {ring.map(stone => "{stone}").join(" ")}") == "OK"
+      rings.push(ring)
+    }
+
+    rows = rows_of("AREAS")
+    for at, ring in rings {
+      alike = rings.count(other => set_of_sides(other) == set_of_sides(ring))
+      expect rows[at].ends_with(" duplicate") == (rows[at].contains(" closed ") and alike > 1)
+    }
+  })
+}
+
 // ## The server against a plain model
 // The model calls none of the server's code. Its lines all run due north or east, so it needs no
 // trigonometry either. It knows each stone by its first number, and looks up the one that it has
@@ -1346,7 +1393,9 @@ fn Model.check_field(self, holder: Holder, list: [Text], stones: [Text], areas: 
   }
 
   hundredths = (twice.abs() + 10_000) / 20_000
-  expect areas.has("{holder.name} closed {hundredths / 100}.{(hundredths % 100).zero_pad(2)}")
+  area = "{hundredths / 100}.{(hundredths % 100).zero_pad(2)}"
+  is_duplicate = @fields.any((other, its) => other != holder and its.plot == outline.plot)
+  expect areas.has("{holder.name} closed {area}{if is_duplicate { " duplicate" } else { "" }}")
 }
 
 test "the replies agree with a plain model, and with each other" (actions: Actions) {

@@ -74,7 +74,7 @@
 - A book may have a line twice, and its rows then count as readings in that order. So in a numbered
   book, a row that's repeated confirms its line.
 - A stone whose lines are all on the list has no coordinates.
-- Fields aren't compared with each other, so one may lie inside another or overlap it.
+- One field may lie inside another, overlap it or have the very same sides. None of those is refused.
 - There's no limit on how long a reply takes to work out, even if its client has gone.
 - A blank request, or one that isn't UTF-8, gets `ERR unknown`, which closes the connection.
 - A connection is closed after an hour of silence, or if a request or a book takes over a minute to

@@ -60,7 +60,7 @@ n rows.
 | `LINE from to metres bearing [serial=N] [with=NAME]` | `OK standing remeasure=N [differs=1]`, where N is the length of the list. It replaces any earlier reading between those stones. |
 | `BOOK n [serial=N] [with=NAME]`, and n rows of `from to metres bearing` | `OK remeasure=N [differs=N]`, or `ERR word row=K` and none is saved. |
 | `REMEASURE` | Rows of `stone stone crew among=N miss=M tolerance=T`. The line is one of N that could be why a loop missed by M metres. The row ends with `confirmed` if its last two readings agree. |
-| `AREAS` | Rows of `field closed square-metres`, `field open`, or `field crossed` if its boundary crosses itself. |
+| `AREAS` | Rows of `field closed square-metres [duplicate]`, `field open`, or `field crossed` if its boundary crosses itself. |
 | `SIDES field` | Rows of `stone stone standing`, or `stone stone unmeasured`. |
 | `CORNERS field` | Rows of `stone north east`, or `ERR open`. |
 | `STONES` | Rows of `stone north east origin=S`, in metres from the lowest stone that it's joined to. |
@@ -74,6 +74,8 @@ n rows.
 
 - While any line of the survey is on the list, each `closed` or `crossed` row of `AREAS`, and each row
   of `CORNERS` and `STONES`, ends with the word `provisional`. While the list is empty, none does.
+- A `closed` row has `duplicate` exactly if another field has the same set of sides, from any corner and in
+  either direction. **Fields that merely overlap aren't marked,** nor is the same land under other stones.
 - If `FIELD` replaces a field, `was=` has the earlier corners in their order, unless they're the very same
   in the very same order. **They're told only once,** and aren't kept, so a lost reply loses them too.
 - A line's standing is `suspect` if it's on the list, `closed` if it's in a loop of lines that aren't,
@@ -335,6 +337,7 @@ makes the change that it asks for, and makes it just once, is only tested.
 - Reading requests, and signing in.
 - That the text of each reply shows the list and the map that the proofs are about. The server is
   compared with a plain model, and its replies with each other.
+- Which fields are marked `duplicate`.
 - The figures of `SUGGEST`, which are compared with a plain version, and the counts of `INSTRUMENTS`.
 - That a correction gives the same replies as recalculating and resending its lines, and that they're all
   as before once it's removed.

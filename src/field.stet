@@ -17,6 +17,29 @@ pub fn Field.side(self, at: Size) -> Ends {
 
 pub fn Field.sides(self) -> List<Ends> { List.filled_by(@stones.size, at => @side(at)) }
 
+// The corners from the lowest one, going toward its lower neighbor. No field has a corner twice, so
+// two have the same outline exactly if they have the same set of sides. A u32 halves its memory.
+fn Field.outline(self) -> List<u32> {
+  lowest = @stones.find_min_by(stone => stone) else panic("a field has corners")
+  var ring = (@stones[lowest..] + @stones[..lowest]).map(stone => u32(stone))
+  if ring[1] > ring[ring.size - 1] { ring[1..].reverse() }
+  ring
+}
+
+// For each of the fields, whether another has the same set of sides.
+pub fn duplicates(fields: [(Text, Field)]) -> List<Bool> {
+  var first_with = Map<List<u32>, Size>(), is_duplicate = List.filled(fields.size, false)
+  for at, (_, field) in fields {
+    first = first_with.get_or_insert(field.outline(), at)
+    if first != at {
+      is_duplicate[first] = true
+      is_duplicate[at] = true
+    }
+  }
+
+  is_duplicate
+}
+
 // The walk around the field, back to the stone that it started from.
 spec fn Field.route(self) -> [Stone] { @stones + [@stones[0]] }
 

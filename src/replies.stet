@@ -1,6 +1,6 @@
 // The text of the replies.
 import ./correction { Correction }
-import ./field { Field }
+import ./field { Field, duplicates }
 import ./geometry { Offset }
 import ./instruments
 import ./plan { Plan }
@@ -115,10 +115,15 @@ pub fn areas(survey: Survey, fields: [(Text, Field)]) -> Text {
 
   plan = survey.plan()
   mark = mark_for(survey, plan)
-  listing(fields.map(((name, field)) => match field.status(plan) {
-    :open => "{name} open"
-    :crossed => "{name} crossed{mark}"
-    :closed(double_area) => "{name} closed {square_metres(double_area)}{mark}"
+  is_duplicate = duplicates(fields)
+  listing(List.filled_by(fields.size, at => {
+    (name, field) = fields[at]
+    note = if is_duplicate[at] { " duplicate" } else { "" }
+    match field.status(plan) {
+      :open => "{name} open"
+      :crossed => "{name} crossed{mark}"
+      :closed(double_area) => "{name} closed {square_metres(double_area)}{note}{mark}"
+    }
   }))
 }
 

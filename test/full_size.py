@@ -381,18 +381,22 @@ def long_traverse():
 
 
 def ladder():
-    """A strip of fields, all of which have the most corners."""
+    """A strip of fields, all of which have the most corners. The last 4,000 repeat the first."""
     columns = (MAX_LINES + 2) // 3
     truth, lines = grid(2, columns)
     fields = {}
     for number in range(MAX_FIELDS):
         south = [number % 16_000 + step for step in range(1, MAX_CORNERS // 2 + 1)]
-        fields[f"f{number}"] = south + [stone + columns for stone in reversed(south)]
+        north = [stone + columns for stone in south]
+        fields[f"f{number}"] = south + north[::-1] if number < 16_000 else north + south[::-1]
 
     with server("ladder") as supervisor:
         upload([measure(truth, *line) for line in lines])
         name_fields(fields)
-        assert [row[1] for row in supervisor.rows("AREAS")] == ["closed"] * MAX_FIELDS
+        areas = supervisor.rows("AREAS")
+        assert [row[1] for row in areas] == ["closed"] * MAX_FIELDS
+        for name, _, _, *marks in areas:
+            assert marks == ["duplicate"] * (int(name[1:]) % 16_000 < 4_000), name
         assert len(supervisor.rows("SIDES f15999")) == MAX_CORNERS
         assert len(supervisor.rows("CORNERS f15999")) == MAX_CORNERS
         with in_good_time("a suggestion"):

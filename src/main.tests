@@ -1051,6 +1051,26 @@ test "a field is a duplicate exactly if it's closed and another has its set of s
   })
 }
 
+test "the corners of fields that aren't joined show their different origins" {
+  with_server(() => {
+    measure_square()
+    expect send("asha", book(["11 12 100 90", "12 13 100 0", "13 14 100 270", "14 11 100 180"]))
+      == "OK remeasure=0"
+    for field in ["a 2 3 4 1", "d 11 12 13 14"] {
+      expect send("supervisor", "FIELD {field}") == "OK"
+    }
+
+    expect rows_of("CORNERS d") == [
+      "11 0.000 0.000 origin=11",
+      "12 0.000 100.000 origin=11",
+      "13 100.000 100.000 origin=11",
+      "14 100.000 0.000 origin=11",
+    ]
+    expect send("asha", "LINE 11 13 150 45") == "OK suspect remeasure=1"
+    expect rows_of("CORNERS a")[0] == "2 0.000 100.000 origin=1 provisional"
+  })
+}
+
 // ## The server against a plain model
 // The model calls none of the server's code. Its lines all run due north or east, so it needs no
 // trigonometry either. It knows each stone by its first number, and looks up the one that it has

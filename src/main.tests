@@ -1406,8 +1406,7 @@ fn Model.check_field(self, holder: Holder, list: [Text], stones: [Text], areas: 
   corners = figures_of("CORNERS {holder.name}", list)
   var twice = 0
   for at, stone in ring {
-    expect corners[at].starts_with("{stone} ")
-      and place_of(corners, stone) == place_of(stones, stone)
+    expect corners[at] == row_for(stones, "{stone}")
     (here, next) = (place_of(corners, stone), place_of(corners, ring[(at + 1) % ring.size]))
     twice += here.1 * next.0 - here.0 * next.1
   }

@@ -3,8 +3,8 @@ import ./correction { Correction }
 import ./field { Field, duplicates }
 import ./geometry { Offset }
 import ./instruments
-import ./plan { Plan }
-import ./reading { Metres, Reading }
+import ./plan { Plan, Spot }
+import ./reading { Metres, Reading, Stone }
 import ./rejection { Rejection }
 import ./screening { Suspect }
 import ./state { Measured, Renumbered }
@@ -100,10 +100,18 @@ pub fn stones(survey: Survey) -> Text {
   }
 
   plan = survey.plan()
-  mark = mark_for(survey, plan)
-  listing(plan.spots.map((stone, spot) => {
-    "{stone} {coordinates(spot.position)} origin={spot.origin}{mark}"
-  }))
+  listing(stone_rows(plan, mark_for(survey, plan)))
+}
+
+fn stone_rows(plan: Plan, mark: Str) -> List<Text> {
+  plan.spots.map((stone, spot) => stone_row(stone, spot, mark))
+}
+
+fn stone_row(stone: Stone, spot: Spot, mark: Str) -> Text {
+  claim result.ends_with(mark)
+  claim if mark == "" { not result.ends_with(" provisional") }
+
+  "{stone} {coordinates(spot.position)} origin={spot.origin}{mark}"
 }
 
 pub fn areas(survey: Survey, fields: [(Text, Field)]) -> Text {
@@ -138,6 +146,13 @@ pub fn corners(survey: Survey, field: Field) -> Text {
   claim before listing(rows) {
     if survey.suspects() returns list {
       every row in rows { is_rightly_marked(row, list) }
+    }
+  }
+
+  // Each row is also a row of STONES.
+  claim before listing(rows) {
+    if survey.plan() returns map and stone_rows(map, mark_for(survey, map)) returns all {
+      every row in rows { all.has(row) }
     }
   }
 

@@ -31,6 +31,7 @@
 10. A renumbering is saved whole or not at all, even through a crash, and no reply shows part of one.
 11. A renumbering touches no line and no field that didn't have the old number.
 12. `LINES` shows a line's previous reading exactly while that line differs.
+13. A stone's row in `CORNERS` is identical to its row in `STONES` at the same moment.
 
 ## Other rules
 - A loop's northing and easting are each held to the tolerance separately, so a diagonal miss can pass

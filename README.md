@@ -62,8 +62,8 @@ n rows.
 | `REMEASURE` | Rows of `stone stone crew among=N miss=M tolerance=T`. The line is one of N that could be why a loop missed by M metres. The row ends with `confirmed` if its last two readings agree. |
 | `AREAS` | Rows of `field closed square-metres [duplicate]`, `field open`, or `field crossed` if its boundary crosses itself. |
 | `SIDES field` | Rows of `stone stone standing`, or `stone stone unmeasured`. |
-| `CORNERS field` | Rows of `stone north east`, or `ERR open`. |
-| `STONES` | Rows of `stone north east origin=S`, in metres from the lowest stone that it's joined to. |
+| `CORNERS field` | Each corner's row of `STONES`, in the field's order, or `ERR open`. |
+| `STONES` | Rows of `stone north east origin=S`, in metres from the lowest stone that it's joined to. Coordinates with different origins can't be compared. |
 | `LINES` | Rows of `from to metres bearing crew [with=NAME] [was=…]`, as they were sent. It has `with=` if its instrument isn't named after its crew, and `was=` if the line differs. |
 | `FIELD name stone stone stone …` | `OK [was=stone,stone,…]`. It names or replaces a field, by its corners in order. Only the supervisor may. |
 | `DROP LINE stone stone`, `DROP FIELD name` | `OK`. Only the supervisor may. |
@@ -288,7 +288,9 @@ below are about requests that pass them.
 - A field is open exactly while one of its sides is unmeasured or on the list. It never gets an area
   from sides that miss by more than the tolerance.
 - A field that isn't open is crossed exactly if it encloses nothing, or two sides that don't follow each
-  other touch or cross. Otherwise its area is that of its corners on the map, which `CORNERS` also uses.
+  other touch or cross. Otherwise its area is that of its corners on the map.
+- Each row that's made for `CORNERS` is one of those that `STONES` would have at that moment. That they're
+  the field's own corners, in order, is only tested.
 - On one map, two fields have identical coordinates for a shared stone.
 - Each row of figures that's made for `AREAS`, `CORNERS` or `STONES` ends with `provisional` exactly if the
   list has a line on it. So does a `crossed` row. No other reply makes a map.

@@ -161,10 +161,20 @@ test "neighbors share the adjusted coordinates of their stones" {
     name_fields()
     measure_outer_lines()
     expect send("bala", "LINE 2 5 100.05 0") == "OK closed remeasure=0"
-    expect send("asha", "CORNERS west")
-      == "OK 4\n1 0.000 0.000\n2 -0.010 100.000\n5 100.020 100.000\n4 100.010 0.000"
-    expect send("asha", "CORNERS east")
-      == "OK 4\n2 -0.010 100.000\n3 0.000 200.000\n6 100.010 200.000\n5 100.020 100.000"
+    expect send("asha", "CORNERS west") == """
+      OK 4
+      1 0.000 0.000 origin=1
+      2 -0.010 100.000 origin=1
+      5 100.020 100.000 origin=1
+      4 100.010 0.000 origin=1
+      """
+    expect send("asha", "CORNERS east") == """
+      OK 4
+      2 -0.010 100.000 origin=1
+      3 0.000 200.000 origin=1
+      6 100.010 200.000 origin=1
+      5 100.020 100.000 origin=1
+      """
     expect send("asha", "AREAS") == "OK 2\neast closed 10002.00\nwest closed 10002.00"
   })
 }
@@ -391,7 +401,7 @@ test "crews that number their requests can confirm a line, and can't undo a corr
     expect send("asha", eastern) == "OK remeasure=3"
     expect rows_of("AREAS") == ["east open", "west closed 10000.00 provisional"]
     (corners, stones) = (rows_of("CORNERS west"), rows_of("STONES"))
-    expect corners.size == 4 and corners[1] == "2 0.000 100.000 provisional"
+    expect corners.size == 4 and corners[1] == "2 0.000 100.000 origin=1 provisional"
     expect stones.size == 4 and stones[3] == "5 100.000 100.000 origin=1 provisional"
     expect (corners + stones).all(row => row.ends_with(" provisional"))
     expect send("asha", "CORNERS east") == "ERR open"
@@ -781,8 +791,12 @@ test "a stone's lines and fields follow it to its new number" {
     expect send("supervisor", "RENUMBER 1 10") == "OK lines=2 fields=1"
     restart()
     expect rows_of("STONES")[0] == "2 0.000 0.000 origin=2"
-    expect rows_of("CORNERS a")
-      == ["10 0.000 -100.000", "2 0.000 0.000", "5 100.000 0.000", "4 100.000 -100.000"]
+    expect rows_of("CORNERS a") == [
+      "10 0.000 -100.000 origin=2",
+      "2 0.000 0.000 origin=2",
+      "5 100.000 0.000 origin=2",
+      "4 100.000 -100.000 origin=2",
+    ]
 
     // A loop that it closes may be a bad one.
     expect send("asha", book(["6 7 100 90", "7 8 150 225"])) == "OK remeasure=0"

@@ -1,7 +1,6 @@
 // The text of the replies.
 import ./correction { Correction }
 import ./field { Field, duplicates }
-import ./geometry { Offset }
 import ./instruments
 import ./plan { Plan, Spot }
 import ./reading { Metres, Reading, Stone }
@@ -19,8 +18,6 @@ fn listing(rows: [Text]) -> Text {
 }
 
 fn metres(mm: Int) -> Metres { Metres.units(mm) }
-
-fn coordinates(position: Offset) -> Text { "{metres(position.north)} {metres(position.east)}" }
 
 type SquareMetres = Decimal(2)
 
@@ -111,7 +108,7 @@ fn stone_row(stone: Stone, spot: Spot, mark: Str) -> Text {
   claim result.ends_with(mark)
   claim if mark == "" { not result.ends_with(" provisional") }
 
-  "{stone} {coordinates(spot.position)} origin={spot.origin}{mark}"
+  "{stone} {metres(spot.position.north)} {metres(spot.position.east)} origin={spot.origin}{mark}"
 }
 
 pub fn areas(survey: Survey, fields: [(Text, Field)]) -> Text {
@@ -157,11 +154,11 @@ pub fn corners(survey: Survey, field: Field) -> Text {
   }
 
   plan = survey.plan()
-  positions = field.corners(plan) else fail Rejection.open
+  if field.corners(plan) is none { fail Rejection.open }
   mark = mark_for(survey, plan)
-  listing(
-    List.filled_by(positions.size, at => "{field.stones[at]} {coordinates(positions[at])}{mark}")
-  )
+  listing(field.stones.map(stone => {
+    stone_row(stone, plan.spots.get(stone) else panic("a corner is on the plan"), mark)
+  }))
 }
 
 fn turn_and_scale(correction: Correction) -> Text {

@@ -398,7 +398,8 @@ def ladder():
         for name, _, _, *marks in areas:
             assert marks == ["duplicate"] * (int(name[1:]) % 16_000 < 4_000), name
         assert len(supervisor.rows("SIDES f15999")) == MAX_CORNERS
-        assert len(supervisor.rows("CORNERS f15999")) == MAX_CORNERS
+        stones = {int(row[0]): row for row in supervisor.rows("STONES")}
+        assert supervisor.rows("CORNERS f15999") == [stones[stone] for stone in fields["f15999"]]
         with in_good_time("a suggestion"):
             assert supervisor.ask("SUGGEST nobody") == "ERR unclear"
 

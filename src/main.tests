@@ -1085,6 +1085,20 @@ test "the corners of fields that aren't joined show their different origins" {
   })
 }
 
+test "a clash names the line that would be lost, or else the field that has both numbers" {
+  with_server(() => {
+    measure_square()
+    for field in ["a 2 3 4 1", "f 1 11 20", "e 11 1 21"] {
+      expect send("supervisor", "FIELD {field}") == "OK"
+    }
+
+    expect send("supervisor", "RENUMBER 1 3") == "ERR clash line=1,2"
+    expect send("supervisor", "RENUMBER 3 1") == "ERR clash line=2,3"
+    expect send("supervisor", "RENUMBER 4 3") == "ERR clash line=3,4"
+    expect send("supervisor", "RENUMBER 11 1") == "ERR clash field=e"
+  })
+}
+
 // ## The server against a plain model
 // The model calls none of the server's code. Its lines all run due north or east, so it needs no
 // trigonometry either. It knows each stone by its first number, and looks up the one that it has

@@ -1099,6 +1099,52 @@ test "a clash names the line that would be lost, or else the field that has both
   })
 }
 
+// Makes up lines and fields on these stones, and returns the fields' corners.
+fn make_up_survey(edit rng: random.Rng, take stones: List<Int>) -> Map<Text, List<Int>> {
+  for _ in 0..8 {
+    rng.shuffle(edit stones)
+    expect send("asha", "LINE {stones[0]} {stones[1]} 100 0").starts_with("OK ")
+  }
+
+  var fields = Map<Text, List<Int>>()
+  for name in ["b", "9", "B", "10", "a"] {
+    rng.shuffle(edit stones)
+    expect send("supervisor", "FIELD {name} {stones[0]} {stones[1]} {stones[2]}") == "OK"
+    fields[name] = copy stones[..3]
+  }
+
+  fields
+}
+
+test "a clash names the first line of LINES that's in the way, or else field of AREAS" (seed: Int) {
+  with_server(() => {
+    var rng = random.new(seed)
+    stones: List<Int> = [1, 2, 9, 10, 11, 256, 999_999_999]
+    fields = make_up_survey(edit rng, stones)
+    lines = rows_of("LINES").map(row => row.words().filter_map(word => word.to_int())[..2].sorted())
+    names: List<Text> = rows_of("AREAS").map(row => "{row.cut(' ').0}")
+    for stone in stones {
+      for wanted in stones.filter(other => other != stone) {
+        line = lines.first_where(ends => {
+          other = ends.sum() - stone
+          ends.has(stone) and (other == wanted or lines.has([other, wanted].sorted()))
+        })
+
+        field = names.first_where(name => {
+          fields.get(name) is some(corners) and corners.has(stone) and corners.has(wanted)
+        })
+
+        request = "RENUMBER {stone} {wanted}"
+        if line is some(ends) {
+          expect send("supervisor", request) == "ERR clash line={ends[0]},{ends[1]}"
+        } else if field is some(name) {
+          expect send("supervisor", request) == "ERR clash field={name}"
+        }
+      }
+    }
+  })
+}
+
 // ## The server against a plain model
 // The model calls none of the server's code. Its lines all run due north or east, so it needs no
 // trigonometry either. It knows each stone by its first number, and looks up the one that it has
@@ -1292,13 +1338,17 @@ fn Model.renumber(edit self, site: Site, wanted: Int) {
   stone = @number(site)
   request = "RENUMBER {stone} {wanted}"
   (neighbors, fields) = (@neighbors(stone), @fields_with(stone))
+  in_the_way = neighbors.filter(other => other == wanted or @neighbors(wanted).has(other))
   if stone == wanted {
     expect send("supervisor", request) == "ERR stone"
   } else if neighbors.is_empty() and fields.is_empty() {
     expect send("supervisor", request) == "ERR missing"
-  } else if neighbors.any(other => other == wanted or @neighbors(wanted).has(other))
-      or fields.any(holder => @fields_with(wanted).has(holder)) {
-    expect send("supervisor", request) == "ERR clash"
+  } else if in_the_way.min() is some(other) {
+    expect send("supervisor", request) == "ERR clash line={min(stone, other)},{max(stone, other)}"
+  } else if Holder.all.first_where(
+    holder => fields.has(holder) and @fields_with(wanted).has(holder)
+  ) is some(holder) {
+    expect send("supervisor", request) == "ERR clash field={holder.name}"
   } else if @neighbors(wanted).is_empty() and @fields_with(wanted).is_empty() {
     // The model's stones are all apart, so it's left to state.tests to make two of them one.
     expect send("supervisor", request) == "OK lines={neighbors.size} fields={fields.size}"

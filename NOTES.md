@@ -1,16 +1,5 @@
 # Notes
 
-## Open questions about the spec
-- **What should `RENUMBER` do when the two numbers clash?** Its ticket lets `new` be in use, and has no
-  refusal for these cases. For now each gets `ERR clash` and changes nothing, so that the supervisor chooses
-  what to drop or name afresh.
-  - Both numbers have a line to the same third stone. Only one line is kept between two stones, so the
-    other would be lost, against rule 5. The ticket also says that the moved line keeps its figures, and
-    that the other isn't touched.
-  - A line joins the two numbers. It can't run from a stone to itself, so it would be lost too.
-  - A field has both numbers. It would have a corner twice, which `FIELD` refuses, and could never get an
-    area.
-
 ## What must always hold
 1. Neighboring fields use identical coordinates for a stone that they share.
 2. Every loop that misses by more than its tolerance has a line on the list to measure again, and the

@@ -208,11 +208,14 @@ A refusal changes nothing. In order, they are `ERR args`, `ERR stone` (which cov
 `ERR denied`, `ERR missing` if no line or field has the old number, and `ERR clash`. A clash means that a
 measurement would be lost or a field spoiled. Check that the two really are one stone, and clear it first:
 
-| The clash | To clear it |
-|-|-|
-| Both numbers have a line to the same third stone. | `DROP LINE` the one that you trust less. |
-| A line joins the two numbers. | `DROP LINE old new`. |
-| A field has both as corners. | Name it again with just one of them, or drop it. |
+| The reply | The clash | To clear it |
+|-|-|-|
+| `ERR clash line=A,B` | That line goes from the old number to a stone that the new one has a line to. | `DROP LINE` whichever of the two you trust less. |
+| `ERR clash line=A,B` | That line joins the two numbers. | `DROP LINE A B`. |
+| `ERR clash field=NAME` | That field has both as corners. | Name it again with just one of them, or drop it. |
+
+A is the lower stone. A reply names only one thing, which is the first such line in `LINES`, or if there's
+none, the first such field in `AREAS`. So the next try may name another.
 
 If a `RENUMBER` got no reply, sending it again gets `ERR missing` if it was saved, so long as nobody has
 used the old number since.
@@ -311,7 +314,8 @@ makes the change that it asks for, and makes it just once, is only tested.
   readings' figures, instruments and starting ends. Each field keeps its name and the order of its corners.
   No other line or corner changes, nor any serial or correction, and nothing has the old number afterward.
 - A well-formed renumbering from the supervisor is refused exactly if nothing has the old number, which is
-  `missing`, or the two numbers clash. It then changes nothing.
+  `missing`, or the two numbers clash. It then changes nothing. The line or field that it names is really in
+  the way, and it's a field only if no line is. That it's the first of several is only tested.
 - A well-formed request is refused for its serial exactly if that isn't one more than its sender's last. It
   then changes nothing, and the refusal has that last serial. If it's accepted, its serial is saved in the
   same change as its readings.

@@ -834,19 +834,17 @@ test "a stone's lines and fields follow it to its new number" {
 test "two numbers that clash become one only once the supervisor has dropped what's in the way" {
   with_server(() => {
     measure_with_two_numbers()
-    (obstacle, dropped) = each(
-      ("LINE 2 50 100 0", "LINE 2 50"),
-      ("LINE 5 6 100 90", "LINE 5 6"),
-      ("LINE 5 50 0.001 0", "LINE 5 50"),
-      ("FIELD c 5 1 50 3", "FIELD c"),
+    (obstacle, dropped, of_50, of_5) = each(
+      ("LINE 2 50 100 0", "LINE 2 50", "line=2,50", "line=2,5"),
+      ("LINE 5 6 100 90", "LINE 5 6", "line=6,50", "line=5,6"),
+      ("LINE 5 50 0.001 0", "LINE 5 50", "line=5,50", "line=5,50"),
+      ("FIELD c 5 1 50 3", "FIELD c", "field=c", "field=c"),
     )
     expect send("supervisor", obstacle).starts_with("OK")
     before = lines_and_sides()
     expect send("asha", "RENUMBER 50 5") == "ERR denied"
-    for numbers in ["50 5", "5 50"] {
-      expect send("supervisor", "RENUMBER {numbers}") == "ERR clash"
-    }
-
+    expect send("supervisor", "RENUMBER 50 5") == "ERR clash {of_50}"
+    expect send("supervisor", "RENUMBER 5 50") == "ERR clash {of_5}"
     expect lines_and_sides() == before
     expect send("supervisor", "DROP {dropped}") == "OK"
     expect send("supervisor", "RENUMBER 50 5") == "OK lines=1 fields=1"
@@ -895,7 +893,8 @@ test "a line that races with a renumbering is never lost, and takes no other lin
   with_server(() => {
     measure_with_two_numbers()
     replies = race([("supervisor", "RENUMBER 50 5"), ("bala", "LINE 2 50 99 0 serial=2")])
-    expect replies[0] is "OK lines=1 fields=1" | "ERR clash" and replies[1].starts_with("OK ")
+    expect replies[0] is "OK lines=1 fields=1" | "ERR clash line=2,50"
+      and replies[1].starts_with("OK ")
     rows = rows_of("LINES")
     expect rows.has("2 5 100.000 0.000000 asha") and rows.has("2 50 99.000 0.000000 bala")
   })

@@ -1,3 +1,5 @@
+import ./reading { Ends }
+
 // Why a request was rejected. The client gets "ERR" and the case's name.
 pub type Rejection =
   | unknown   // There's no such command.
@@ -13,7 +15,6 @@ pub type Rejection =
   | turn      // The correction's turn is malformed or out of range.
   | scale     // The correction's scale is malformed or out of range.
   | missing   // There's no such line or field, or none has the stone.
-  | clash     // Making two stones one would lose a line, or give a field the same corner twice.
   | open      // The field's boundary hasn't closed.
   | unclear   // Too few fields show an instrument's error, or it's too large to correct.
   | full      // The survey has as many lines, fields or corrections as it can hold.
@@ -24,3 +25,8 @@ pub data BadRow { row: Int, reason: Rejection }
 // The request's serial wasn't one more than `last`, which is its sender's last saved one, or 0.
 // The client gets "ERR serial" and that number.
 pub data WrongSerial { last: Int }
+
+// What's in the way of making two stones one. The client gets "ERR clash" and which it is.
+pub type Clash =
+  | line(Ends)         // This line of the old number would be lost.
+  | field(name: Text)  // This field would have the same corner twice.

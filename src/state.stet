@@ -4,7 +4,7 @@ import server/store
 import ./correction { Correction, no_correction }
 import ./field { Field }
 import ./reading { Ends, Reading, Serial, Stone, ends_of }
-import ./rejection { Rejection, WrongSerial }
+import ./rejection { Clash, Rejection, WrongSerial }
 import ./renumbering { Renumbering }
 
 const max_lines = 50_000
@@ -268,6 +268,22 @@ pub fn State.renumber(edit self, change: Renumbering) -> Renumbered {
   claim succeeds == ((old self).has_stone(stone) and not (old self).has_clash(stone, wanted))
   claim if fails { identical(self, old self) }
 
+  // A clash names what's really in the way, and that's a field only if no line is.
+  claim (fails Clash) == (old self).has_clash(stone, wanted)
+  claim if fails Clash(:line(ends)) {
+    (old self).line(ends) is not none and any other: Stone {
+      ends == ends_of(stone, other)
+        and (other == wanted or (old self).line(ends_of(wanted, other)) is not none)
+    }
+  }
+
+  claim if fails Clash(:field(name)) {
+    (old self).named(name) is some(field)
+      and field.stones.has(stone)
+      and field.stones.has(wanted)
+      and not (old self).has_line_clash(stone, wanted)
+  }
+
   // No measurement is lost. Each line of the stone keeps all but that number.
   claim if succeeds {
     every other: Stone {
@@ -316,9 +332,12 @@ pub fn State.renumber(edit self, change: Renumbering) -> Renumbered {
 
   (lines, fields) = (@lines_at(change.old_number), @fields_at(change.old_number))
   if lines.is_empty() and fields.is_empty() { fail Rejection.missing }
-  if lines.any(((ends, _)) => @would_lose_line(change, ends))
-      or fields.any(((_, field)) => field.stones.has(change.new_number)) {
-    fail Rejection.clash
+  if lines.first_where(((ends, _)) => @would_lose_line(change, ends)) is some((lost, _)) {
+    fail Clash.line(lost)
+  }
+
+  if fields.first_where(((_, field)) => field.stones.has(change.new_number)) is some((spoiled, _)) {
+    fail Clash.field(spoiled)
   }
 
   for done, (ends, measured) in lines {
@@ -393,15 +412,18 @@ spec fn State.has_stone(self, stone: Stone) -> Bool {
   }) or any name: Text { @fields.row(name) is some(field) and field.stones.has(stone) }
 }
 
-// Whether a line joins the two stones, both have one to the same third, or a field has both.
+// Whether a line joins the two stones, or both have one to the same third.
+spec fn State.has_line_clash(self, a: Stone, b: Stone) -> Bool {
+  @line(ends_of(a, b)) is not none or any third: Stone {
+    @line(ends_of(a, third)) is not none and @line(ends_of(b, third)) is not none
+  }
+}
+
+// Whether their lines clash, or a field has both.
 spec fn State.has_clash(self, a: Stone, b: Stone) -> Bool {
-  @line(ends_of(a, b)) is not none
-    or (any third: Stone {
-      @line(ends_of(a, third)) is not none and @line(ends_of(b, third)) is not none
-    })
-    or any name: Text {
-      @fields.row(name) is some(field) and field.stones.has(a) and field.stones.has(b)
-    }
+  @has_line_clash(a, b) or any name: Text {
+    @fields.row(name) is some(field) and field.stones.has(a) and field.stones.has(b)
+  }
 }
 
 spec fn Measured.is_renumbered(self, was: Measured, change: Renumbering) -> Bool {

@@ -168,9 +168,11 @@ test "a renumbered line keeps both readings, each from its own end and with its 
 
 test "a renumbering that would lose a line is refused" {
   clashing: (Stone, Stone) = each((2, 9), (9, 2), (9, 5), (5, 9), (9, 10))
+  other = clashing.0 + clashing.1 - 9
+  lost: Ends = (2, if other == 2 { 9 } else { other })
   var state = with_lines([(1, 2), (2, 5), (10, 2), clashing])
   before = state.all_lines()
-  expect state.renumber(two_to_nine) fails :clash
+  expect state.renumber(two_to_nine) fails Clash(:line(named)) and named == lost
   expect state.all_lines() == before
 
   state.drop_line(ends_of(clashing.0, clashing.1))
@@ -181,7 +183,7 @@ test "a renumbering that would give a field the same corner twice is refused" {
   var state = with_lines([(1, 2)])
   stones: List<Stone> = each([2, 9, 3], [9, 3, 2, 4])
   _ = state.put_field("both", Field { stones })
-  expect state.renumber(two_to_nine) fails :clash
+  expect state.renumber(two_to_nine) fails Clash(:field("both"))
   expect state.all_lines()[0].latest.ends() == (1, 2) and state.field("both").stones == stones
 }
 
@@ -228,7 +230,7 @@ test "renumbering is like having used the new number all along, unless that woul
   var state = copy before
   change = Renumbering { old_number, new_number }
   if wanted.lines.size() < before.lines.size() or wanted.fields.size() < before.fields.size() {
-    expect state.renumber(change) fails :clash
+    expect state.renumber(change) fails Clash(_)
     expect state.all_lines() == before.all_lines() and state.all_fields() == before.all_fields()
     return
   }

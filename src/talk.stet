@@ -11,7 +11,7 @@ import ./access { Caller }
 import ./line { Ratio }
 import ./protocol { Order, Query, Request, Tags }
 import ./reading { Reading }
-import ./rejection { BadRow, Rejection, WrongSerial }
+import ./rejection { BadRow, Clash, Rejection, WrongSerial }
 import ./replies
 import ./state { database, State }
 import ./survey { Survey }
@@ -53,6 +53,8 @@ pub fn handle_connection(
         Rejection(reason) => "ERR {reason.name}"
         BadRow(bad) => "ERR {bad.reason.name} row={bad.row}"
         WrongSerial(wrong) => "ERR serial last={wrong.last}"
+        Clash(:line((low, high))) => "ERR clash line={low},{high}"
+        Clash(:field(name)) => "ERR clash field={name}"
         listener.EndReason(reason) => fail reason
         error.Error(failure) => {
           Log.line("can't save a change: {failure}")
@@ -222,7 +224,7 @@ fn report(survey: Survey, write: pure fn(Survey) -> Text fails Rejection uses no
 
 // Makes a change, and waits until it's on disk. If it's rejected, none of it is kept.
 fn save<T: Copy + Owned>(
-  change: pure fn(edit State) -> T fails Rejection | WrongSerial uses nothing,
+  change: pure fn(edit State) -> T fails Rejection | WrongSerial | Clash uses nothing,
 ) -> T {
   claim if succeeds { saved_state.Database.change returned _ }
 

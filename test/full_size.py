@@ -332,7 +332,7 @@ def largest_renumbering():
         name_fields(fields)
         sent = supervisor.rows("LINES")
         moved = [[str(new), *row[1:]] for row in sent]
-        assert supervisor.ask(f"RENUMBER {hub} {others[-1]}") == "ERR clash"
+        assert supervisor.ask(f"RENUMBER {hub} {others[-1]}") == f"ERR clash line={hub},{others[-1]}"
         began = time.monotonic()
         with in_good_time("a renumbering"):
             assert supervisor.ask(f"RENUMBER {hub} {new}") == done

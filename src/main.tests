@@ -1144,6 +1144,47 @@ test "a clash names the first line of LINES that's in the way, or else field of 
   })
 }
 
+test "one survey goes through all five of those replies, a renumbering and a restart" {
+  with_server(() => {
+    expect send("asha", "LINE 1 2 100 90 serial=1") == "OK open remeasure=0"
+    expect send("bala", "LINE 2 1 130 270 serial=1") == "OK open remeasure=0 differs=1"
+    expect send("bala", "LINE 1 2 100.120 90") == "OK open remeasure=0 differs=1"
+    expect send("asha", "LINE 1 2 100 90") == "OK open remeasure=0"
+    expect send("asha", "BOOK 2 with=ts1\n2 3 102 0\n3 4 102 270") == "OK remeasure=0"
+    expect send("bala", "BOOK 4 with=ts2\n2 3 90 0\n2 3 100 0\n3 4 100 270\n4 1 100 180")
+      == "OK remeasure=0 differs=2"
+    expect send("supervisor", "CORRECT ts1 0 1.01") == "OK"
+
+    expect send("supervisor", "FIELD a 1 2 3 4") == "OK"
+    expect send("supervisor", "FIELD a 2 3 4 1") == "OK was=1,2,3,4"
+    for field in ["b 4 3 2 1", "c 1 2 4 3", "d 11 12 13 14"] {
+      expect send("supervisor", "FIELD {field}") == "OK"
+    }
+
+    expect send("asha", book(["11 12 100 90", "12 13 100 0", "13 14 100 270", "14 11 100 180"]))
+      == "OK remeasure=0"
+    expect rows_of("AREAS") == [
+      "a closed 10000.00 duplicate",
+      "b closed 10000.00 duplicate",
+      "c open",
+      "d closed 10000.00",
+    ]
+
+    expect send("asha", "LINE 11 13 150 45") == "OK suspect remeasure=1"
+    expect rows_of("CORNERS a")[0] == "2 0.000 100.000 origin=1 provisional"
+    expect send("supervisor", "DROP FIELD b") == "OK"
+    expect send("supervisor", "RENUMBER 3 1") == "ERR clash line=2,3"
+
+    // A previous reading is shown under today's numbers.
+    expect send("supervisor", "RENUMBER 3 30") == "OK lines=2 fields=2"
+    restart()
+    expect rows_of("LINES")[2..4] == [
+      "2 30 100.000 0.000000 bala with=ts2 was=2,30,90.000,0.000000,ts2",
+      "30 4 100.000 270.000000 bala with=ts2 was=30,4,102.000,270.000000,ts1",
+    ]
+  })
+}
+
 // ## The server against a plain model
 // The model calls none of the server's code. Its lines all run due north or east, so it needs no
 // trigonometry either. It knows each stone by its first number, and looks up the one that it has

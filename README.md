@@ -113,6 +113,7 @@ it was sent, under today's stone numbers.
 - **Only a line's last two readings are compared.** A third pushes out the first, so a wrong reading that's
   confirmed leaves no sign of a good one before it.
 - `ERR serial` has no count, so if a numbered request's reply was lost, look in `LINES`.
+- Data from before instruments doesn't say who sent a previous reading, so `was=` names the latest one's crew.
 
 ## Serials
 A crew should number each `LINE` and `BOOK`, so that it's safe to send again. Each name counts for
@@ -224,17 +225,19 @@ used the old number since.
 Each reply is worked out afresh, so its time depends on the survey's size and on its blunders. These
 were measured on four cores, with close to 50,000 lines.
 
-| Blunders, on random lines | One `LINE`, `BOOK`, `REMEASURE`, `INSTRUMENTS` or `SUGGEST` |
+| Blunders, on random lines unless it says otherwise | One `LINE`, `BOOK`, `REMEASURE`, `INSTRUMENTS` or `SUGGEST` |
 |-|-|
 | Up to 100 | 0.05 s |
 | 3% of the lines, of 1 to 20 m | 0.2 to 0.7 s |
 | 10% of the lines, of 100 to 2,000 m | 0.5 to 2 s |
 | Most of the lines | 1 to 3 s |
-| Thousands, where hundreds of lines meet at a stone | Up to 30 s, which is the slowest case that's known |
+| Thousands, where hundreds of lines meet at a stone | Up to 30 s |
+| Thousands, all along one seam of a long strip | About 80 s, which is the slowest case that's known |
 
 `AREAS`, `CORNERS` and `STONES` take about 2 s more, or up to 15 s where lines of a metre are mixed with
-lines of several kilometres. A reply also holds a few megabytes until it has been read, and nothing
-limits a crew's connections, so set `STET_MEMORY` on a small machine.
+lines of several kilometres. One such strip took 55 s, because of how its stones were numbered. A reply also
+holds up to 15 MB until it has been read, and nothing limits a crew's connections, so set `STET_MEMORY` on
+a small machine.
 
 `RENUMBER` takes about 0.01 s, or 0.4 s for a stone that's in all 50,000 lines and 20,000 fields. Other
 requests wait meanwhile.
@@ -288,6 +291,8 @@ below are about requests that pass them.
 - A listed line's miss and tolerance are those of a bad loop that it's on. It's confirmed exactly if its
   last two readings differ by no more than their two allowances, once each has its own instrument's
   correction.
+- The count that's made for `differs=` is of just the request's own lines that have two readings and aren't
+  confirmed, each once.
 - A field is open exactly while one of its sides is unmeasured or on the list. It never gets an area
   from sides that miss by more than the tolerance.
 - A field that isn't open is crossed exactly if it encloses nothing, or two sides that don't follow each
@@ -343,7 +348,8 @@ makes the change that it asks for, and makes it just once, is only tested.
 - Reading requests, and signing in.
 - That the text of each reply shows the list and the map that the proofs are about. The server is
   compared with a plain model, and its replies with each other.
-- Which fields are marked `duplicate`.
+- That `LINES` shows a previous reading exactly while its line differs, and that `differs=` is in the reply.
+- The corners in `FIELD`'s `was=`, and which fields are marked `duplicate`.
 - The figures of `SUGGEST`, which are compared with a plain version, and the counts of `INSTRUMENTS`.
 - That a correction gives the same replies as recalculating and resending its lines, and that they're all
   as before once it's removed.

@@ -1,4 +1,6 @@
 # Reviews
+Five of the gaps below have since been closed: 4 in the review of 667158e, and 2, 10, 11 and 12 in that of
+997a25b. README.md describes the replies as they are now.
 
 ## 2027-01-08, of 667158e
 **No bug was found.** Two made-up surveys take longer than README.md says, and are the first two gaps below.

@@ -291,8 +291,8 @@ below are about requests that pass them.
 - A listed line's miss and tolerance are those of a bad loop that it's on. It's confirmed exactly if its
   last two readings differ by no more than their two allowances, once each has its own instrument's
   correction.
-- The count that's made for `differs=` is of just the request's own lines that have two readings and aren't
-  confirmed, each once.
+- The count for `differs=` has each line that it's asked about once, exactly if that has two readings and
+  isn't confirmed. That it's asked about the request's own lines is only tested.
 - A field is open exactly while one of its sides is unmeasured or on the list. It never gets an area
   from sides that miss by more than the tolerance.
 - A field that isn't open is crossed exactly if it encloses nothing, or two sides that don't follow each

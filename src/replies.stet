@@ -96,6 +96,13 @@ pub fn stones(survey: Survey) -> Text {
     }
   }
 
+  // These are the rows that CORNERS is held to.
+  claim before listing(rows) {
+    if survey.plan() returns map and stone_rows(map, mark_for(survey, map)) returns all {
+      rows == all
+    }
+  }
+
   plan = survey.plan()
   listing(stone_rows(plan, mark_for(survey, plan)))
 }

@@ -82,7 +82,9 @@ pub fn Survey.differs(self, measured: Measured) -> Bool {
 // How many of the lines that these readings are of now differ.
 pub fn Survey.count_differing(self, sent: [Reading]) -> Size {
   claim result == @lines.count(measured => {
-    sent.any(reading => reading.ends() == measured.latest.ends()) and @differs(measured)
+    sent.any(reading => reading.ends() == measured.latest.ends())
+      and measured.previous is not none
+      and not @line_of(measured).is_confirmed
   })
 
   wanted = Set.of(sent.map(reading => reading.ends()))

@@ -4,49 +4,12 @@ import tasks
 import server/scenarios {
   checkpoint, close, power_loss, send_sigterm, set_disk_fault, start, write_bytes,
 }
+import ./scenes/client {
+  arguments, book, last_row_of, race, restart, rows_of, send, sign_in, with_server,
+}
+import ./scenes/samples { measure_outer_lines, measure_square, name_fields, outer_lines }
 
 with scenarios
-
-const arguments: List<Str> = [
-  "--listen",
-  "127.0.0.1:8090",
-  "TOKENS=asha:the-token-of-asha,bala:the-token-of-bala,supervisor:the-token-of-supervisor",
-]
-
-// Starts the server, with a connection signed in under each person's name.
-fn with_server(scenario: fn()) {
-  scenarios.run(main, settings: arguments, () => {
-    for name in ["asha", "bala", "supervisor"] { sign_in(name, name) }
-
-    scenario()
-  })
-}
-
-fn sign_in(connection: Str, name: Str) {
-  expect send(connection, "HELLO the-token-of-{name}") == "OK {name}"
-}
-
-// Sends a request on the named connection, which stays open. Returns the reply, which is empty if
-// there wasn't one.
-fn send(connection: Str, request: Str) -> Text {
-  write_bytes(connection, "{request}\n", 10s).bytes().utf8_lossy().trim_end()
-}
-
-// Two fields, each 100 m square, that lack the line between them:
-//     4 5 6
-//     1 2 3
-const outer_lines: List<Str> = [
-  "1 2 100 90",
-  "2 3 100 90",
-  "3 6 100 0",
-  "6 5 100 270",
-  "5 4 100 270",
-  "4 1 100 180",
-]
-
-fn measure_outer_lines() {
-  for reading in outer_lines { expect send("asha", "LINE {reading}").starts_with("OK ") }
-}
 
 test "a crew is told when its line closes a loop, and when the loop is bad" {
   with_server(() => {
@@ -129,12 +92,6 @@ test "a small error is spread around its loop, and a blunder moves no stone" {
   })
 }
 
-fn name_fields() {
-  for request in ["FIELD west 1 2 5 4", "FIELD east 2 3 6 5"] {
-    expect send("supervisor", request) == "OK"
-  }
-}
-
 test "fields get their areas only when the line between them is measured well" {
   with_server(() => {
     name_fields()
@@ -202,7 +159,7 @@ test "an area that hides two blunders is marked provisional" {
   }
 
   with_server(() => {
-    expect send("asha", "BOOK {readings.size}\n{readings.join("\n")}") == "OK remeasure=1"
+    expect send("asha", book(readings)) == "OK remeasure=1"
     expect send("supervisor", "FIELD a 1 2 3 10 9 8") == "OK"
     expect send("supervisor", "REMEASURE").starts_with("OK 1\n9 16 ")
 
@@ -245,8 +202,6 @@ test "dropping a side opens its field, and dropping a field leaves its lines" {
   })
 }
 
-fn book(rows: [Str]) -> Text { "BOOK {rows.size}\n{rows.join("\n")}" }
-
 test "a field book is tested as a whole" {
   with_server(() => {
     expect send("asha", book(outer_lines + ["2 5 110 0"])) == "OK remeasure=1"
@@ -280,10 +235,7 @@ test "crews that send at once lose no line, and the list doesn't depend on who w
     readings = outer_lines + ["2 5 110 0"]
     for i in 0..readings.size { sign_in("crew-{i}", "asha") }
 
-    replies = simulate(
-      only: [],
-      () => tasks.map_index(readings.size, i => send("crew-{i}", "LINE {readings[i]}")),
-    )
+    replies = race(List.filled_by(readings.size, i => ("crew-{i}", "LINE {readings[i]}")))
     expect replies.all(reply => reply.starts_with("OK "))
     expect send("supervisor", "LINES").starts_with("OK 7\n")
     expect send("supervisor", "REMEASURE") == "OK 1\n2 5 asha among=1 miss=10.000 tolerance=0.245"
@@ -375,29 +327,15 @@ test "the server doesn't start with a name that would break up a reply" {
 
 // ## Serials
 
-fn numbered_book(serial: Int, rows: [Str]) -> Text {
-  "BOOK {rows.size} serial={serial}\n{rows.join("\n")}"
-}
-
-// Cuts the power, starts the server again and signs everyone back in.
-fn restart() {
-  power_loss()
-  start([])
-  for name in ["asha", "bala", "supervisor"] {
-    close(name)
-    sign_in(name, name)
-  }
-}
-
 test "crews that number their requests can confirm a line, and can't undo a correction" {
   with_server(() => {
     name_fields()
-    western = numbered_book(1, ["1 2 100 90", "2 5 100 0", "5 4 100 270", "4 1 100 180"])
+    western = book(["1 2 100 90", "2 5 100 0", "5 4 100 270", "4 1 100 180"], "serial=1")
     expect send("asha", western) == "OK remeasure=0"
     expect rows_of("AREAS") == ["east open", "west closed 10000.00"]
 
     // A blunder in the east makes the west provisional.
-    eastern = numbered_book(2, ["2 3 100 90", "3 6 110 0", "6 5 100 270"])
+    eastern = book(["2 3 100 90", "3 6 110 0", "6 5 100 270"], "serial=2")
     expect send("asha", eastern) == "OK remeasure=3"
     expect rows_of("AREAS") == ["east open", "west closed 10000.00 provisional"]
     (corners, stones) = (rows_of("CORNERS west"), rows_of("STONES"))
@@ -431,7 +369,8 @@ test "crews that number their requests can confirm a line, and can't undo a corr
     expect send("asha", "LINE 6 7 50 90 serial=0") == "ERR args"
     expect send("asha", "LINE 6 7 50 360 serial=9") == "ERR bearing"
     for serial in [4, 9] {
-      expect send("asha", numbered_book(serial, ["6 7 50 90", "7 8 x 90"])) == "ERR distance row=2"
+      expect send("asha", book(["6 7 50 90", "7 8 x 90"], "serial={serial}"))
+        == "ERR distance row=2"
     }
 
     expect send("asha", "LINE 6 7 50 90 serial=5") == "ERR serial last=3"
@@ -450,7 +389,7 @@ test "crews that number their requests can confirm a line, and can't undo a corr
 
 test "a book with a malformed serial is refused like one with any other extra word" {
   with_server(() => {
-    reply = write_bytes("asha", "BOOK 1 {each("serial=0", "x")}\n1 2 100 90\n", 1s)
+    reply = write_bytes("asha", "{book(["1 2 100 90"], each("serial=0", "x"))}\n", 1s)
     expect reply.bytes() == "ERR args\nERR unknown\n" and reply.is_closed()
     expect send("bala", "LINES") == "OK 0"
   })
@@ -460,10 +399,7 @@ test "of the requests that race with one serial, just one is saved" {
   with_server(() => {
     for i in 0..3 { sign_in("crew-{i}", "asha") }
 
-    replies = simulate(
-      only: [],
-      () => tasks.map_index(3, i => send("crew-{i}", "LINE 1 {i + 2} 100 90 serial=1")),
-    )
+    replies = race(List.filled_by(3, i => ("crew-{i}", "LINE 1 {i + 2} 100 90 serial=1")))
     expect replies.sorted() == ["ERR serial last=1", "ERR serial last=1", "OK open remeasure=0"]
     expect replies.find("OK open remeasure=0") is some(winner)
       and rows_of("LINES") == ["1 {winner + 2} 100.000 90.000000 asha"]
@@ -473,7 +409,7 @@ test "of the requests that race with one serial, just one is saved" {
 test "whatever fails, a serial is used up exactly when its whole book is saved" {
   with_server(() => {
     sign_in("second", "asha")
-    request = numbered_book(1, outer_lines)
+    request = book(outer_lines, "serial=1")
     replies = simulate(() => tasks.map(["asha", "second"], connection => send(connection, request)))
     expect replies.count(reply => reply.starts_with("OK")) <= 1
 
@@ -496,7 +432,7 @@ fn check_that_retry_lasts(request: Str) {
 
 test "whatever failed, a retry's answer still holds after the power is cut" {
   with_server(() => {
-    request = numbered_book(1, outer_lines)
+    request = book(outer_lines, "serial=1")
     _ = simulate(() => send("asha", request))
     check_that_retry_lasts(request)
   })
@@ -504,7 +440,7 @@ test "whatever failed, a retry's answer still holds after the power is cut" {
 
 test "a write that was never synced isn't reported after a crash, and then lost" {
   with_server(() => {
-    request = numbered_book(1, outer_lines)
+    request = book(outer_lines, "serial=1")
     set_disk_fault(each(:slow(5s), :error))
     _ = write_bytes("asha", "{request}\n", 1s)
     scenarios.kill()
@@ -551,7 +487,7 @@ test "a serial that a full disk refused stays free" {
 
 test "a line shows its instrument only if that isn't named after its crew" {
   with_server(() => {
-    expect send("asha", "BOOK 2 with=tape\n1 2 100 90\n2 3 100 90") == "OK remeasure=0"
+    expect send("asha", book(["1 2 100 90", "2 3 100 90"], "with=tape")) == "OK remeasure=0"
     for request in ["3 4 9 0 with=tape serial=1", "4 5 9 0 with=bala", "5 6 9 0 with=asha"] {
       expect send("bala", "LINE {request}") == "OK open remeasure=0"
     }
@@ -617,16 +553,12 @@ test "a reply that races with corrections shows those of one moment" {
     })
 
     sign_in("second", "supervisor")
-    requests: List<(Str, Str)> = [
+    replies = race([
       ("supervisor", orders[0]),
       ("second", orders[1]),
       ("asha", "STONES"),
       ("bala", "STONES"),
-    ]
-    replies = simulate(
-      only: [],
-      () => tasks.map(requests, ((connection, request)) => send(connection, request)),
-    )
+    ])
     expect replies[0] == "OK" and replies[1] == "OK" and moments[0] != moments[1]
     expect moments.has(replies[2]) and moments.has(replies[3])
   })
@@ -666,7 +598,8 @@ test "a correction can come before its readings, and take a line past 10,000 m" 
   with_server(() => {
     expect send("supervisor", "CORRECT tape 90 1.1") == "OK"
     expect rows_of("INSTRUMENTS") == ["tape lines=0 listed=0 turn=90.000000 scale=1.100000"]
-    expect send("asha", "BOOK 2 serial=1 with=tape\n1 2 10000 270\n2 3 0.015 0") == "OK remeasure=0"
+    expect send("asha", book(["1 2 10000 270", "2 3 0.015 0"], "serial=1 with=tape"))
+      == "OK remeasure=0"
     expect rows_of("STONES")
       == ["1 0.000 0.000 origin=1", "2 11000.000 0.000 origin=1", "3 11000.000 0.017 origin=1"]
   })
@@ -684,7 +617,7 @@ test "an instrument's error is found, corrected and put back" {
     southern: List<Str> = ["1 2 100 90", "2 3 100 90", "3 4 100 90"]
     expect send("asha", book(southern + ["1 5 100 0", "2 6 100 0", "3 7 100 0", "4 8 100 0"]))
       == "OK remeasure=0"
-    expect send("bala", numbered_book(1, ["5 6 102.4 91", "7 6 102.4 271"])) == "OK remeasure=4"
+    expect send("bala", book(["5 6 102.4 91", "7 6 102.4 271"], "serial=1")) == "OK remeasure=4"
     expect send("bala", "SUGGEST bala") == "ERR unclear"
 
     // With a third field, either instrument can be fitted to the other.
@@ -749,15 +682,13 @@ test "an instrument's error is found, corrected and put back" {
 
 // ## Renumbering
 
-fn last_row_of(request: Str) -> Text { rows_of(request).last() else panic("it has no rows") }
-
 // Bala takes stone 5 for a new one, and calls it 50.
 fn measure_with_two_numbers() {
   for field in ["a 1 2 5 4", "b 2 3 6 50"] { expect send("supervisor", "FIELD {field}") == "OK" }
 
-  western = numbered_book(1, ["1 2 100 90", "2 5 100 0", "5 4 100 270", "4 1 100 180"])
+  western = book(["1 2 100 90", "2 5 100 0", "5 4 100 270", "4 1 100 180"], "serial=1")
   expect send("asha", western) == "OK remeasure=0"
-  expect send("bala", "BOOK 3 serial=1 with=ts1\n2 3 100 90\n3 6 100 0\n6 50 100 270")
+  expect send("bala", book(["2 3 100 90", "3 6 100 0", "6 50 100 270"], "serial=1 with=ts1"))
     == "OK remeasure=0"
 }
 
@@ -869,14 +800,6 @@ test "whatever fails, a renumbering is saved whole or not at all, and an acknowl
   })
 }
 
-// Sends each request on its own connection, all at once and in every order.
-fn race(requests: [(Str, Str)]) -> List<Text> {
-  simulate(
-    only: [],
-    () => tasks.map(requests, ((connection, request)) => send(connection, request)),
-  )
-}
-
 test "no reply that races with a renumbering shows part of it" {
   with_server(() => {
     measure_with_two_numbers()
@@ -933,9 +856,9 @@ test "a reading that differs from the one that it replaces is reported, and both
 test "a book counts each of its own lines that differ once, under the corrections of the moment" {
   with_server(() => {
     expect send("asha", book(["7 8 100 0", "7 8 110 0"])) == "OK remeasure=0 differs=1"
-    expect send("asha", "BOOK 2 with=ts1\n2 3 102 0\n3 4 102 270") == "OK remeasure=0"
+    expect send("asha", book(["2 3 102 0", "3 4 102 270"], "with=ts1")) == "OK remeasure=0"
     for _ in 0..2 {
-      expect send("bala", "BOOK 4 with=ts2\n2 3 90 0\n2 3 100 0\n3 4 100 270\n4 1 100 180")
+      expect send("bala", book(["2 3 90 0", "2 3 100 0", "3 4 100 270", "4 1 100 180"], "with=ts2"))
         == "OK remeasure=0 differs=2"
     }
 
@@ -994,11 +917,6 @@ test "when two fields race for one name, just the later is told the other's corn
       replies == ["OK was=4,5,6", "OK"]
     }
   })
-}
-
-fn measure_square() {
-  expect send("asha", book(["1 2 100 90", "2 3 100 0", "3 4 100 270", "4 1 100 180"]))
-    == "OK remeasure=0"
 }
 
 test "closed fields that have the same sides are marked as duplicates" {
@@ -1150,8 +1068,8 @@ test "one survey goes through all five of those replies, a renumbering and a res
     expect send("bala", "LINE 2 1 130 270 serial=1") == "OK open remeasure=0 differs=1"
     expect send("bala", "LINE 1 2 100.120 90") == "OK open remeasure=0 differs=1"
     expect send("asha", "LINE 1 2 100 90") == "OK open remeasure=0"
-    expect send("asha", "BOOK 2 with=ts1\n2 3 102 0\n3 4 102 270") == "OK remeasure=0"
-    expect send("bala", "BOOK 4 with=ts2\n2 3 90 0\n2 3 100 0\n3 4 100 270\n4 1 100 180")
+    expect send("asha", book(["2 3 102 0", "3 4 102 270"], "with=ts1")) == "OK remeasure=0"
+    expect send("bala", book(["2 3 90 0", "2 3 100 0", "3 4 100 270", "4 1 100 180"], "with=ts2"))
       == "OK remeasure=0 differs=2"
     expect send("supervisor", "CORRECT ts1 0 1.01") == "OK"
 
@@ -1319,14 +1237,13 @@ fn Model.is_confirmed(self, kept: Kept) -> Bool {
 
 fn Model.differs(self, kept: Kept) -> Bool { kept.previous is not none and not @is_confirmed(kept) }
 
-// Sends a request that has these shots, with any tags between its first line and its rows.
+// Sends a request that has these shots. `with_tags` writes it out, given its tags.
 fn Model.submit(
   edit self,
   sender: Sender,
   shots: [Shot],
   numbering: Numbering?,
-  head: Str,
-  rows: Str,
+  with_tags: fn(Str) -> Text,
 ) {
   crew = sender.crew
   instrument: Instrument = sender.named else if crew == :asha { :asha } else { :bala }
@@ -1334,7 +1251,7 @@ fn Model.submit(
   last = @serials.get(crew) else 0
   serial = numbering.map(kind => max(last + kind.step, 1))
   word = if serial is some(number) { " serial={number}" } else { "" }
-  reply = send(crew.name, "{head}{word}{tag}{rows}")
+  reply = send(crew.name, with_tags("{word}{tag}".trim_start()))
   if serial is not none and serial != last + 1 {
     expect reply == "ERR serial last={last}"
     return
@@ -1400,11 +1317,13 @@ fn Model.renumber(edit self, site: Site, wanted: Int) {
 // Takes the action on both the server and the model.
 fn Model.act(edit self, action: Action) {
   match action {
-    :line(sender, shot, numbering) =>
-      @submit(sender, [shot], numbering, "LINE {shot.row(self)}", "")
+    :line(sender, shot, numbering) => {
+      row = shot.row(self)
+      @submit(sender, [shot], numbering, tags => "LINE {row} {tags}".trim_end())
+    }
     :book(sender, shots, numbering) => {
-      rows = shots.map(shot => "\n{shot.row(self)}").join("")
-      @submit(sender, shots, numbering, "BOOK {shots.size}", rows)
+      rows = shots.map(shot => shot.row(self))
+      @submit(sender, shots, numbering, tags => book(rows, tags))
     }
     :drop_line(boundary) => {
       expected = if @lines.swap_remove(boundary) is none { "ERR missing" } else { "OK" }
@@ -1428,12 +1347,6 @@ fn Model.act(edit self, action: Action) {
     :renumber(site, number) => @renumber(site, number)
     :power_loss => restart()
   }
-}
-
-fn rows_of(request: Str) -> List<Text> {
-  rows = send("supervisor", request).lines()
-  expect rows[0] == "OK {rows.size - 1}"
-  rows[1..].map(row => "{row}")
 }
 
 // The rows of a listing of areas or coordinates, less their marks. Every row but an open field's

@@ -16,7 +16,7 @@ test "a reply doesn't wait for the requests that were sent after its own" {
 
 test "what isn't a command closes the connection, and the lines after it aren't run" {
   with_server(() => {
-    reply = write_bytes("asha", "EHLO\nLINE 1 2 100 90\n", 1s)
+    reply = write_bytes("asha", "{each("EHLO", "")}\nLINE 1 2 100 90\n", 1s)
     expect reply.bytes() == "ERR unknown\n" and reply.is_closed()
     expect send("bala", "LINES") == "OK 0"
     expect send("bala", "9".repeat(5_000)) == "ERR long"

@@ -21,10 +21,10 @@ pub fn with_server(scenario: fn()) {
   })
 }
 
-// Cuts the power, starts the server again and signs everyone back in.
-pub fn restart() {
+// Cuts the power, starts the server again with just these flags, and signs everyone back in.
+pub fn restart(flags: [Text] = []) {
   power_loss()
-  start([])
+  start(arguments.map(word => "{word}") + flags)
   for name in names {
     close(name)
     sign_in(name, name)

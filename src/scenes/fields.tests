@@ -11,6 +11,7 @@ with scenarios
 test "only the supervisor names fields" {
   with_server(() => {
     expect send("asha", "FIELD mine 1 2 3") == "ERR denied"
+    expect send("bala", "FIELD d 1 2") == "ERR corners"  // A malformed order is reported first.
     expect send("asha", "AREAS") == "OK 0"
     expect send("asha", "{each("SIDES", "CORNERS")} mine") == "ERR missing"
   })
@@ -124,6 +125,21 @@ test "closed fields that have the same sides are marked as duplicates" {
     expect rows_of("AREAS")[0] == "a closed 10000.00 duplicate provisional"
     expect send("supervisor", "DROP FIELD b") == "OK"
     expect rows_of("AREAS")[0] == "a closed 10000.00 provisional"
+  })
+}
+
+test "a field inside another isn't marked, but one that a renumbering makes the same is" {
+  with_server(() => {
+    measure_square()
+    expect send("asha", "LINE 1 3 141.421 45") == "OK closed remeasure=0"
+    for field in ["a 1 2 3 4", "b 1 2 3 40", "c 1 2 3"] {
+      expect send("supervisor", "FIELD {field}") == "OK"
+    }
+
+    expect rows_of("AREAS") == ["a closed 10000.00", "b open", "c closed 5000.00"]
+    expect send("supervisor", "RENUMBER 40 4") == "OK lines=0 fields=1"
+    expect rows_of("AREAS")
+      == ["a closed 10000.00 duplicate", "b closed 10000.00 duplicate", "c closed 5000.00"]
   })
 }
 

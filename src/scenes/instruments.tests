@@ -1,7 +1,7 @@
 // The instrument that a reading names, and INSTRUMENTS, SUGGEST and CORRECT.
 import server/scenarios
 import ./client { book, race, restart, rows_of, send, sign_in, with_server }
-import ./samples { measure_outer_lines, name_fields }
+import ./samples { measure_outer_lines, measure_square, name_fields }
 
 with scenarios
 
@@ -102,6 +102,21 @@ test "an instrument has a row while it has a correction, or some line's latest r
   })
 }
 
+test "a misspelled instrument is accepted, and corrects nothing" {
+  with_server(() => {
+    measure_square()
+    expect send("supervisor", "FIELD a 1 2 3 4") == "OK"
+    before = ["AREAS", "STONES"].map(rows_of)
+    for turn in [1, 2] { expect send("supervisor", "CORRECT Asha {turn} 1") == "OK" }
+
+    expect rows_of("INSTRUMENTS") == [
+      "Asha lines=0 listed=0 turn=2.000000 scale=1.000000",
+      "asha lines=4 listed=0 turn=0.000000 scale=1.000000",
+    ]
+    expect ["AREAS", "STONES"].map(rows_of) == before
+  })
+}
+
 test "instruments are in the same order as fields" {
   with_server(() => {
     for at, name in ["b", "फीता", "a/1", "10", "ab", "B", "9", "a", "é"] {
@@ -191,6 +206,7 @@ test "an instrument's error is found, corrected and put back" {
     queries: List<Str> = ["LINES", "REMEASURE", "AREAS", "INSTRUMENTS"]
     before = queries.map(rows_of)
     expect send("asha", "CORRECT bala -1 1") == "ERR denied"
+    expect send("bala", "CORRECT asha 91 1") == "ERR turn"  // A malformed order is reported first.
     expect send("asha", "LINE 1 2 100 90 with=") == "ERR args"
     expect send("supervisor", "CORRECT bala 90.000001 1") == "ERR turn"
     expect send("supervisor", "CORRECT bala 0 0.899999") == "ERR scale"

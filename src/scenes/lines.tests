@@ -1,7 +1,7 @@
 // LINE, BOOK, LINES and DROP LINE.
 import server/scenarios { close, power_loss, set_disk_fault, start, write_bytes }
 import ./client { book, race, rows_of, send, sign_in, with_server }
-import ./samples { measure_outer_lines, outer_lines }
+import ./samples { measure_outer_lines, measure_square, outer_lines }
 
 with scenarios
 
@@ -120,6 +120,17 @@ test "a reading that differs from the one that it replaces is reported, and both
 
     expect send("asha", "LINE 1 2 100 90") == "OK open remeasure=0"
     expect rows_of("LINES") == ["1 2 100.000 90.000000 asha"]
+  })
+}
+
+test "a dropped line has nothing to differ from" {
+  with_server(() => {
+    measure_square()
+    expect send("asha", "LINE 1 2 100.24 90") == "OK closed remeasure=0 differs=1"
+    expect send("asha", "LINE 1 2 100 90") == "OK closed remeasure=0 differs=1"
+    expect send("supervisor", "DROP LINE 2 1") == "OK"
+    expect send("asha", "LINE 1 2 100 90") == "OK closed remeasure=0"
+    expect rows_of("LINES")[0] == "1 2 100.000 90.000000 asha"
   })
 }
 

@@ -1,7 +1,7 @@
 // REMEASURE, and the tolerance that decides what's on its list.
 import server/scenarios
 import ../main
-import ./client { arguments, book, race, send, sign_in, with_server }
+import ./client { arguments, book, last_row_of, race, restart, rows_of, send, sign_in, with_server }
 import ./samples { measure_outer_lines, outer_lines }
 
 with scenarios
@@ -63,5 +63,36 @@ test "the ratio sets the tolerance" {
     measure_outer_lines()
     expect send("asha", "LINE 1 2 100.12 90") == "OK closed remeasure=0 differs=1"
     expect send("asha", "LINE 1 2 100.121 90") == "OK suspect remeasure=6"
+  })
+}
+
+// The square misses by its whole tolerance of 240 mm, both to the north and to the east.
+fn measure_with_diagonal_miss() {
+  expect send("asha", book(["1 2 100.24 90", "2 3 100.24 0", "3 4 100 270", "4 1 100 180"]))
+    == "OK remeasure=0"
+  expect send("supervisor", "FIELD a 1 2 3 4") == "OK"
+}
+
+test "a diagonal miss can pass the tolerance on each axis" {
+  with_server(() => {
+    measure_with_diagonal_miss()
+    expect rows_of("AREAS") == ["a closed 10024.01"]
+  })
+}
+
+test "a restart with another ratio judges every line afresh" {
+  with_server(() => {
+    measure_with_diagonal_miss()
+    expect send("bala", "LINE 3 4 100.1 270") == "OK closed remeasure=0"
+
+    restart(["--ratio", "10000"])
+    list = rows_of("REMEASURE")
+    expect list.size == 4 and list[3] == "3 4 bala among=4 miss=0.240 tolerance=0.080"
+    expect rows_of("STONES").is_empty() and rows_of("AREAS") == ["a open"]
+    expect last_row_of("LINES") == "3 4 100.100 270.000000 bala was=3,4,100.000,270.000000,asha"
+
+    restart()
+    expect rows_of("REMEASURE").is_empty()
+    expect last_row_of("LINES") == "3 4 100.100 270.000000 bala"
   })
 }

@@ -2,7 +2,7 @@
 import tasks
 import server/scenarios { set_disk_fault, start, write_bytes }
 import ./client { book, race, restart, rows_of, send, sign_in, with_server }
-import ./samples { name_fields, outer_lines }
+import ./samples { measure_square, name_fields, outer_lines }
 
 with scenarios
 
@@ -86,6 +86,20 @@ test "of the requests that race with one serial, just one is saved" {
 }
 
 // ## Failures
+
+test "a book that takes over a minute is lost whole, and its serial stays free" {
+  with_server(() => {
+    measure_square()
+    expect not write_bytes("asha", "BOOK 2 serial=1\n7 8 10 0\n", 59s).is_closed()
+    reply = write_bytes("asha", "", 2s)
+    expect reply.bytes().is_empty() and reply.is_closed()
+
+    sign_in("later", "asha")
+    expect rows_of("LINES").size == 4
+    expect send("later", book([], "serial=1")) == "OK remeasure=0"
+    expect send("later", "LINE 7 8 10 0 serial=1") == "ERR serial last=1"
+  })
+}
 
 test "whatever fails, a serial is used up exactly when its whole book is saved" {
   with_server(() => {

@@ -4,7 +4,7 @@ import ./correction { Correction, Factor, Scale, Turn }
 import ./field { Field }
 import ./reading { Bearing, Degrees, Distance, Ends, Metres, Reading, Serial, Stone }
 import ./rejection { Rejection }
-import ./renumbering { Renumbering }
+import ./state { Renumbering }
 
 const max_book_rows = 1_000
 

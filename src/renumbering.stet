@@ -25,7 +25,7 @@ pub fn State.renumber(edit self, change: Renumbering) -> Renumbered {
   }
 
   claim if fails Clash(:field(name)) {
-    (old self).named(name) is some(field)
+    (old self).field(name) is some(field)
       and field.stones.has(stone)
       and field.stones.has(wanted)
       and not (old self).has_line_clash(stone, wanted)
@@ -59,9 +59,9 @@ pub fn State.renumber(edit self, change: Renumbering) -> Renumbered {
   // Each field keeps its name and the order of its corners, and only the old number changes.
   claim if succeeds {
     every name: Text {
-      match (old @fields).row(name) {
-        none => @fields.row(name) is none
-        some(was) => @fields.row(name) is some(kept) and change.gives_field(was, kept)
+      match (old self).field(name) {
+        none => @field(name) is none
+        some(was) => @field(name) is some(kept) and change.gives_field(was, kept)
       }
     }
   }
@@ -100,11 +100,11 @@ pub fn State.renumber(edit self, change: Renumbering) -> Renumbered {
 
   for done, (name, field) in fields {
     invariant every (changed, was) in fields[..done] {
-      @fields.row(changed) is some(kept) and change.gives_field(was, kept)
+      @field(changed) is some(kept) and change.gives_field(was, kept)
     }
 
     invariant every other: Text {
-      @fields.row(other) == (old @fields).row(other) or fields[..done].any(row => row.0 == other)
+      @field(other) == (old self).field(other) or fields[..done].any(row => row.0 == other)
     }
 
     @fields.put(name, change.field(field))
@@ -135,9 +135,9 @@ fn State.lines_at(self, stone: Stone) -> List<(Ends, Measured)> {
 }
 
 fn State.fields_at(self, stone: Stone) -> List<(Text, Field)> {
-  claim every (name, field) in result { @fields.row(name) == field and field.stones.has(stone) }
+  claim every (name, field) in result { @field(name) == field and field.stones.has(stone) }
   claim every name: Text {
-    if @fields.row(name) is some(field) and field.stones.has(stone) { result.has((name, field)) }
+    if @field(name) is some(field) and field.stones.has(stone) { result.has((name, field)) }
   }
 
   @all_fields().filter(((_, field)) => field.stones.has(stone))
@@ -186,7 +186,7 @@ fn Renumbering.field(self, named: Field) -> Field {
 spec fn State.has_stone(self, stone: Stone) -> Bool {
   (any ends: Ends {
     @line(ends) is not none and (ends.0 == stone or ends.1 == stone)
-  }) or any name: Text { @fields.row(name) is some(field) and field.stones.has(stone) }
+  }) or any name: Text { @field(name) is some(field) and field.stones.has(stone) }
 }
 
 // Whether a line joins the two stones, or both have one to the same third.
@@ -199,7 +199,7 @@ spec fn State.has_line_clash(self, a: Stone, b: Stone) -> Bool {
 // Whether their lines clash, or a field has both.
 spec fn State.has_clash(self, a: Stone, b: Stone) -> Bool {
   @has_line_clash(a, b) or any name: Text {
-    @fields.row(name) is some(field) and field.stones.has(a) and field.stones.has(b)
+    @field(name) is some(field) and field.stones.has(a) and field.stones.has(b)
   }
 }
 

@@ -46,7 +46,8 @@ test "a renumbering that would give a field the same corner twice is refused" {
   stones: List<Stone> = each([2, 9, 3], [9, 3, 2, 4])
   _ = state.put_field("both", Field { stones })
   expect state.renumber(two_to_nine) fails Clash(:field("both"))
-  expect state.all_lines()[0].latest.ends() == (1, 2) and state.field("both").stones == stones
+  expect state.all_lines()[0].latest.ends() == (1, 2)
+    and state.existing_field("both").stones == stones
 }
 
 // So few stones often have lines and fields in common.

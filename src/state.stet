@@ -43,6 +43,16 @@ pub type State {
   corrections: store.Table<Text, Correction> = store.Table(max_rows: max_corrections),
 }
 
+// Claims look up a row only by these, which other modules' claims can use too. Code uses the
+// tables.
+pub spec fn State.line(self, ends: Ends) -> Measured? { @lines.row(ends) }
+
+pub spec fn State.field(self, name: Str) -> Field? { @fields.row(name) }
+
+spec fn State.serial(self, crew: Str) -> Serial? { @serials.row(crew) }
+
+pub spec fn State.correction(self, instrument: Str) -> Correction? { @corrections.row(instrument) }
+
 pub State is store.Tables
 
 pub const database = saved_state.Database<State>.new()
@@ -65,6 +75,8 @@ pub State is saved_state.Stored {
   }
 }
 
+// ## Lines
+
 // A reading replaces any earlier one of the same line.
 pub fn State.record(
   edit self,
@@ -74,14 +86,14 @@ pub fn State.record(
   is_numbered: Bool = false,
 ) {
   // The reading is kept unless the survey is full.
-  claim succeeds == ((old @lines).has(reading.ends()) or (old @lines).size() < max_lines)
+  claim succeeds == ((old self).line(reading.ends()) is not none or (old @lines).size() < max_lines)
   claim if succeeds {
-    @lines.get(reading.ends()) is some(kept) and kept.holds(crew, instrument, reading)
+    @line(reading.ends()) is some(kept) and kept.holds(crew, instrument, reading)
   }
 
   // The one that it replaces becomes the previous reading, but an unnumbered retry changes nothing.
-  claim if @lines.get(reading.ends()) is some(kept) {
-    match (old @lines).get(reading.ends()) {
+  claim if @line(reading.ends()) is some(kept) {
+    match (old self).line(reading.ends()) {
       none => kept.previous is none
       some(was) if not is_numbered and was.holds(crew, instrument, reading) => kept == was
       some(was) => kept.previous == was.latest and kept.previous_instrument() == was.instrument()
@@ -90,7 +102,7 @@ pub fn State.record(
 
   // Nothing else is touched.
   claim every other: Ends {
-    other == reading.ends() or @lines.get(other) == (old @lines).get(other)
+    other == reading.ends() or @line(other) == (old self).line(other)
   }
 
   claim identical(self, State { ..old self, lines: @lines })
@@ -145,9 +157,7 @@ pub fn State.record_all(
     identical(@serials, old @serials)
   }
 
-  claim every other: Text {
-    other == crew or @serials.get(other) == (old @serials).get(other)
-  }
+  claim every other: Text { other == crew or @serial(other) == (old self).serial(other) }
 
   // Only a reading with no serial can be taken for a retry.
   claim before State.record(_, _, _, _, is_numbered) { is_numbered == (serial is not none) }
@@ -156,20 +166,20 @@ pub fn State.record_all(
   claim if succeeds {
     every at, reading in readings {
       readings[at + 1..].any(later => later.ends() == reading.ends())
-        or (@lines.get(reading.ends()) is some(kept) and kept.holds(crew, instrument, reading))
+        or (@line(reading.ends()) is some(kept) and kept.holds(crew, instrument, reading))
     }
   }
 
   // Nothing else is touched.
   claim every other: Ends {
-    readings.any(reading => reading.ends() == other) or @lines.get(other) == (old @lines).get(other)
+    readings.any(reading => reading.ends() == other) or @line(other) == (old self).line(other)
   }
 
   claim identical(self, State { ..old self, lines: @lines, serials: @serials })
 
   // The store's rule holds even of a book that stops partway.
   claim every ends: Ends {
-    @lines.get(ends) == (old @lines).get(ends) or @lines.get(ends)?.latest.ends() == ends
+    @line(ends) == (old self).line(ends) or @line(ends)?.latest.ends() == ends
   }
 
   if serial is some(given) and given != @last_serial(crew) + 1 {
@@ -185,11 +195,9 @@ pub fn State.record_all(
 
 pub fn State.drop_line(edit self, ends: Ends) {
   // Both of the line's readings are forgotten, and nothing else is touched.
-  claim succeeds == (old @lines).has(ends)
-  claim not @lines.has(ends)
-  claim every other: Ends {
-    other == ends or @lines.get(other) == (old @lines).get(other)
-  }
+  claim succeeds == ((old self).line(ends) is not none)
+  claim @line(ends) is none
+  claim every other: Ends { other == ends or @line(other) == (old self).line(other) }
 
   claim identical(self, State { ..old self, lines: @lines })
 
@@ -210,22 +218,20 @@ pub fn State.all_lines(self) -> List<Measured> {
   @lines.all().values()
 }
 
-pub spec fn State.line(self, ends: Ends) -> Measured? { @lines.row(ends) }
+// ## Fields
 
 // Returns the field that it replaced, unless that was the very same.
 pub fn State.put_field(edit self, name: Str, take field: Field) -> Field? {
-  spec was = (old @fields).get(name)
+  spec was = (old self).field(name)
 
   claim if succeeds {
     result == if was == old field { none } else { was }
   }
 
   // The field is kept unless there's no room for it, and nothing else is touched.
-  claim succeeds == ((old @fields).has(name) or (old @fields).size() < max_fields)
-  claim @fields.get(name) == if succeeds { some(old field) } else { none }
-  claim every other: Text {
-    other == name or @fields.get(other) == (old @fields).get(other)
-  }
+  claim succeeds == ((old self).field(name) is not none or (old @fields).size() < max_fields)
+  claim @field(name) == if succeeds { some(old field) } else { none }
+  claim every other: Text { other == name or @field(other) == (old self).field(other) }
 
   claim identical(self, State { ..old self, fields: @fields })
 
@@ -238,11 +244,9 @@ pub fn State.put_field(edit self, name: Str, take field: Field) -> Field? {
 
 pub fn State.drop_field(edit self, name: Str) {
   // The field is forgotten, and nothing else is touched.
-  claim succeeds == (old @fields).has(name)
-  claim not @fields.has(name)
-  claim every other: Text {
-    other == name or @fields.get(other) == (old @fields).get(other)
-  }
+  claim succeeds == ((old self).field(name) is not none)
+  claim @field(name) is none
+  claim every other: Text { other == name or @field(other) == (old self).field(other) }
 
   claim identical(self, State { ..old self, fields: @fields })
 
@@ -250,28 +254,29 @@ pub fn State.drop_field(edit self, name: Str) {
   @fields.remove(name)
 }
 
-pub fn State.field(self, name: Str) -> Field { @fields.get(name) else fail Rejection.missing }
-
-pub spec fn State.named(self, name: Str) -> Field? { @fields.row(name) }
+pub fn State.existing_field(self, name: Str) -> Field {
+  @fields.get(name) else fail Rejection.missing
+}
 
 pub fn State.all_fields(self) -> List<(Text, Field)> { @fields.all().to_list() }
+
+// ## Corrections
 
 // Replaces the instrument's correction. One that would change no reading just removes it.
 pub fn State.correct(edit self, instrument: Str, correction: Correction) {
   // Only a new correction needs room.
   claim succeeds
     == (correction == no_correction
-      or (old @corrections).has(instrument)
+      or (old self).correction(instrument) is not none
       or (old @corrections).size() < max_corrections)
   claim if fails { identical(self, old self) }
   claim if succeeds {
-    @corrections.get(instrument)
-      == if correction == no_correction { none } else { some(correction) }
+    @correction(instrument) == if correction == no_correction { none } else { some(correction) }
   }
 
   // No other instrument is touched, and nor is any reading.
   claim every other: Text {
-    other == instrument or @corrections.get(other) == (old @corrections).get(other)
+    other == instrument or @correction(other) == (old self).correction(other)
   }
 
   claim identical(self, State { ..old self, corrections: @corrections })
@@ -293,5 +298,3 @@ pub fn State.all_corrections(self) -> Map<Text, Correction> {
 
   Map.of_pairs(@corrections.all().to_list())
 }
-
-pub spec fn State.correction(self, instrument: Str) -> Correction? { @corrections.row(instrument) }

@@ -165,7 +165,7 @@ fn carry_out(edit state: State, order: Order) -> Text {
   // No order changes a field's corners with just a plain OK.
   claim if succeeds and result == "OK" {
     every name: Text {
-      if (old state).named(name) is some(was) and state.named(name) is some(now) { now == was }
+      if (old state).field(name) is some(was) and state.field(name) is some(now) { now == was }
     }
   }
 
@@ -191,11 +191,11 @@ fn answer(state: State, query: Query, ratio: Ratio) -> Text {
       report(now, survey => replies.areas(survey, fields))
     }
     :sides(name) => {
-      field = state.field(name)
+      field = state.existing_field(name)
       report(now, survey => replies.sides(survey, field))
     }
     :corners(name) => {
-      field = state.field(name)
+      field = state.existing_field(name)
       report(now, survey => replies.corners(survey, field))
     }
     :instruments => report(now, replies.all_instruments)

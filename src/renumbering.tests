@@ -1,8 +1,10 @@
-import ./survey
+import ./survey { Survey }
 
 fn with_lines(all_ends: [(Stone, Stone)]) -> State {
   var state = State {}
-  for (from, to) in all_ends { state.record("asha", "asha", Reading { ..north, from, to }) }
+  for (from, to) in all_ends {
+    state.send_line("asha", "asha", Reading { ..north, from, to })
+  }
 
   state
 }
@@ -12,8 +14,8 @@ const two_to_nine = Renumbering { old_number: 2, new_number: 9 }
 test "a renumbered line keeps both readings, each from its own end and with its own instrument" {
   var state = State {}
   south = Reading { from: 3, to: 2, distance: 100.01, bearing: 180 }
-  state.record("asha", "tape", Reading { ..north, to: 3 })
-  state.record("bala", "chain", south)
+  state.send_line("asha", "tape", Reading { ..north, to: 3 })
+  state.send_line("bala", "chain", south)
   expect state.renumber(two_to_nine) == Renumbered { lines: 1, fields: 0 }
   expect state.lines.all().keys() == [(3, 9)]
   expect state.all_lines() == [
@@ -25,7 +27,7 @@ test "a renumbered line keeps both readings, each from its own end and with its 
       previous_with: "tape",
     },
   ]
-  expect survey.Survey(state, 2_000).screen().accepted()[0].is_confirmed
+  expect Survey(state, 2_000).screen().accepted()[0].is_confirmed
 }
 
 test "a renumbering that would lose a line is refused" {
@@ -65,7 +67,7 @@ fn replayed(history: History, triangles: Triangles, numbers: [Stone]) -> State {
     (from, to) = (numbers[sent.from - 1], numbers[sent.to - 1])
     if from == to { continue }
     reading = Reading { ..north, from, to, distance: if sent.is_long { 110 } else { 100 } }
-    state.record(sent.crew.name, sent.instrument.name, reading)
+    state.send_line(sent.crew.name, sent.instrument.name, reading)
   }
 
   for at, (a, b, c) in triangles {

@@ -78,13 +78,7 @@ pub State is saved_state.Stored {
 // ## Lines
 
 // A reading replaces any earlier one of the same line.
-pub fn State.record(
-  edit self,
-  crew: Str,
-  instrument: Str,
-  reading: Reading,
-  is_numbered: Bool = false,
-) {
+fn State.record(edit self, crew: Str, instrument: Str, reading: Reading, is_numbered: Bool) {
   // The reading is kept unless the survey is full.
   claim succeeds == ((old self).line(reading.ends()) is not none or (old @lines).size() < max_lines)
   claim if succeeds {

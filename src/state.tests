@@ -3,6 +3,11 @@ import ./survey { Survey }
 
 const north = Reading { from: 2, to: 1, distance: 100, bearing: 0 }
 
+// Saves one reading as a LINE with no serial does.
+fn State.send_line(edit self, crew: Str, instrument: Str, reading: Reading) {
+  @record_all(crew, instrument, [reading], none)
+}
+
 fn keeps_rules(after: State, before: State = State {}) -> Bool {
   var tx = fake_tx("", Moment.epoch())
   run_rules(before, after, edit tx)
@@ -55,20 +60,20 @@ test "the count doesn't start again after the highest serial" {
 
 test "a line that was dropped has no previous reading to confirm it" {
   var state = State {}
-  state.record("asha", "asha", north)
-  state.record("bala", "bala", north)
+  state.send_line("asha", "asha", north)
+  state.send_line("bala", "bala", north)
   expect state.all_lines()
     == [Measured { crew: "bala", latest: north, previous: north, previous_with: "asha" }]
 
   state.drop_line((1, 2))
-  state.record("asha", "asha", north)
+  state.send_line("asha", "asha", north)
   expect state.all_lines() == [Measured { crew: "asha", latest: north }]
 }
 
 test "a survey has the lines in the order of their stones, however they came" {
   var state = State {}
   for (from, to) in [(999_999_999, 256), (10, 9), (2, 10), (256, 2), (1, 999_999_999)] {
-    state.record("crew-{from}", "crew-{from}", Reading { ..north, from, to })
+    state.send_line("crew-{from}", "crew-{from}", Reading { ..north, from, to })
   }
 
   now = Survey(state, 2_000)
@@ -78,11 +83,11 @@ test "a survey has the lines in the order of their stones, however they came" {
 
 test "the very same figures are a retry only with the same instrument" {
   var state = State {}
-  for _ in 0..2 { state.record("asha", "tape", north) }
+  for _ in 0..2 { state.send_line("asha", "tape", north) }
 
   expect state.all_lines() == [Measured { crew: "asha", latest: north, latest_with: "tape" }]
 
-  state.record("asha", "asha", north)
+  state.send_line("asha", "asha", north)
   expect state.all_lines()
     == [Measured { crew: "asha", latest: north, previous: north, previous_with: "tape" }]
 }
@@ -94,7 +99,7 @@ test "a reading from before instruments belongs to its crew's, even after it's r
   var state = State {}
   state.lines.put((1, 2), older)
   instrument = each("bala", "asha", "tape")
-  state.record("bala", instrument, north)
+  state.send_line("bala", instrument, north)
   kept = state.all_lines()[0]
   expect kept.instrument() == instrument and kept.previous_instrument() == "asha"
 }
@@ -117,11 +122,11 @@ test "there's room for 1,000 corrections, and replacing or removing one needs no
 
 test "a survey corrects an instrument's past and future readings, and no others" {
   var state = State {}
-  state.record("asha", "tape", north)
+  state.send_line("asha", "tape", north)
   for _ in 0..2 { state.correct("tape", short_tape) }
 
-  state.record("bala", "tape", Reading { ..north, from: 3 })
-  state.record("tape", "chain", Reading { ..north, from: 4 })
+  state.send_line("bala", "tape", Reading { ..north, from: 3 })
+  state.send_line("tape", "chain", Reading { ..north, from: 4 })
   expect Survey(state, 2_000).screen().accepted().map(line => line.walk.offset.north)
     == [-110_000, -110_000, -100_000]
   expect state.all_lines().all(measured => measured.latest.distance == 100)
@@ -129,8 +134,8 @@ test "a survey corrects an instrument's past and future readings, and no others"
 
 test "each of a line's two readings takes its own correction before they're compared" {
   var state = State {}
-  state.record("asha", "tape", north)
-  state.record("asha", "asha", Reading { ..north, distance: 110 })
+  state.send_line("asha", "tape", north)
+  state.send_line("asha", "asha", Reading { ..north, distance: 110 })
   corrected = each("tape", "asha", "chain")
   state.correct(corrected, short_tape)
   expect Survey(state, 2_000).screen().accepted()[0].is_confirmed == (corrected == "tape")

@@ -43,8 +43,7 @@ pub type State {
   corrections: store.Table<Text, Correction> = store.Table(max_rows: max_corrections),
 }
 
-// Claims look up a row only by these, which other modules' claims can use too. Code uses the
-// tables.
+// A claim looks up a row by one of these, since other modules' claims can't see the tables.
 pub spec fn State.line(self, ends: Ends) -> Measured? { @lines.row(ends) }
 
 pub spec fn State.field(self, name: Str) -> Field? { @fields.row(name) }
@@ -127,8 +126,6 @@ fn State.record(edit self, crew: Str, instrument: Str, reading: Reading, is_numb
   })
 }
 
-fn State.last_serial(self, crew: Str) -> Int { @serials.get(crew) else 0 }
-
 // Records one request's readings in order, and uses up its serial. If it fails, the caller has to
 // discard the change.
 pub fn State.record_all(
@@ -138,7 +135,7 @@ pub fn State.record_all(
   readings: [Reading],
   serial: Serial?,
 ) {
-  spec last = (old self).last_serial(crew)
+  spec last = (old self).serial(crew) else 0
 
   // Any serial but the next is refused, before the survey can be found full, and changes nothing.
   claim (fails WrongSerial) == (serial is some(given) and given != last + 1)
@@ -146,7 +143,7 @@ pub fn State.record_all(
 
   // A serial is used up exactly when all of its readings are taken, and no other count changes.
   claim if succeeds and serial is some(given) {
-    @last_serial(crew) == given
+    @serial(crew) == given
   } else {
     identical(@serials, old @serials)
   }
@@ -176,9 +173,8 @@ pub fn State.record_all(
     @line(ends) == (old self).line(ends) or @line(ends)?.latest.ends() == ends
   }
 
-  if serial is some(given) and given != @last_serial(crew) + 1 {
-    fail WrongSerial { last: @last_serial(crew) }
-  }
+  last_saved = @serials.get(crew) else 0
+  if serial is some(given) and given != last_saved + 1 { fail WrongSerial { last: last_saved } }
 
   for reading in readings {
     @record(crew, instrument, reading, is_numbered: serial is not none)

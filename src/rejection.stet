@@ -5,6 +5,8 @@ pub type Rejection =
   | unknown   // There's no such command.
   | token     // The first request wasn't HELLO with a valid token.
   | busy      // The server can't take this now, but may later.
+  | long      // The request has too many bytes.
+  | down      // The change couldn't be written to the disk.
   | denied    // Only the supervisor may do that.
   | args      // It has the wrong number of arguments or a bad `with=`, or a book is too long.
   | stone     // A stone's number is malformed or out of range, or is given twice.

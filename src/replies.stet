@@ -1,14 +1,18 @@
-// The text of the replies.
+// The text of every reply, less the newline at its end.
 import ./correction { Correction }
 import ./field { Field, duplicates }
 import ./instruments
 import ./plan { Plan, Spot }
 import ./reading { Metres, Reading, Stone }
-import ./rejection { Rejection }
+import ./rejection { BadRow, Clash, Rejection, WrongSerial }
 import ./screening { Suspect }
 import ./state { Measured, Renumbered }
 import ./suggestion
 import ./survey { Survey }
+
+pub const done = "OK"
+
+pub fn signed_in(name: Str) -> Text { "OK {name}" }
 
 fn listing(rows: [Text]) -> Text {
   var text = "OK {rows.size}"
@@ -64,7 +68,7 @@ fn differences(survey: Survey, sent: [Reading]) -> Text {
 }
 
 pub fn field_named(replaced: Field?) -> Text {
-  was = replaced else return "OK"
+  was = replaced else return done
   "OK was={was.stones.map(stone => "{stone}").join(",")}"
 }
 
@@ -182,4 +186,19 @@ pub fn suggest(survey: Survey, fields: [(Text, Field)], instrument: Str) -> Text
   found = suggestion.suggest(survey, fields, instrument) else fail Rejection.unclear
   list = survey.with_correction(instrument, found.correction).suspects()
   "OK {turn_and_scale(found.correction)} fields={found.fields} remeasure={list.size}"
+}
+
+// ## Refusals
+
+pub fn rejected(reason: Rejection) -> Text { "ERR {reason.name}" }
+
+pub fn bad_row(bad: BadRow) -> Text { "{rejected(bad.reason)} row={bad.row}" }
+
+pub fn wrong_serial(wrong: WrongSerial) -> Text { "ERR serial last={wrong.last}" }
+
+pub fn clash(obstacle: Clash) -> Text {
+  match obstacle {
+    :line((low, high)) => "ERR clash line={low},{high}"
+    :field(name) => "ERR clash field={name}"
+  }
 }

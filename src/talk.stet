@@ -38,41 +38,57 @@ pub fn handle_connection(
   connection.mark_idle()
   hello = connection.read_line(max_request_size)
   caller = access.sign_in(connection.socket, protocol.parse_hello(hello), tokens) catch reason {
-    return connection.send("ERR {reason.name}\n")
+    return connection.send("{replies.rejected(reason)}\n")
   }
 
-  connection.send("OK {caller.name}\n")
+  connection.send("{replies.signed_in(caller.name)}\n")
   loop {
     connection.flush()
     connection.mark_idle()
     request = connection.read_line(max_request_size)
-    reply = respond(edit connection, caller, protocol.parse(request), ratio) catch e {
-      match e {
-        // The client may be speaking another protocol, so its later lines mustn't run as commands.
-        Rejection(:unknown) => return connection.send("ERR unknown\n")
-        Rejection(reason) => "ERR {reason.name}"
-        BadRow(bad) => "ERR {bad.reason.name} row={bad.row}"
-        WrongSerial(wrong) => "ERR serial last={wrong.last}"
-        Clash(:line((low, high))) => "ERR clash line={low},{high}"
-        Clash(:field(name)) => "ERR clash field={name}"
-        listener.EndReason(reason) => fail reason
-        error.Error(failure) => {
-          Log.line("can't save a change: {failure}")
-          return connection.send("ERR down\n")
-        }
-      }
-    }
-
-    connection.send("{reply}\n")
+    reply = reply_to(edit connection, caller, request, ratio)
+    connection.send("{reply.text}\n")
+    if reply.is_last { return }
   }
 }
 
 pub fn send_goodbye(socket: net.Conn, reason: listener.EndReason) {
-  match reason {
-    :full => _ = Net.write(socket, "ERR busy\n")
-    :too_long => _ = Net.write(socket, "ERR long\n")
-    :draining | :idle | :stopped(_) | :closed | :aborted => {}
+  rejection: Rejection = match reason {
+    :full => :busy
+    :too_long => :long
+    :draining | :idle | :stopped(_) | :closed | :aborted => return
   }
+
+  _ = Net.write(socket, "{replies.rejected(rejection)}\n")
+}
+
+// The connection is closed after its last reply.
+data Reply { text: Text, is_last: Bool = false }
+
+// Responds to the request, or else refuses it. It only fails if the connection has ended.
+fn reply_to(
+  edit connection: listener.Connection,
+  caller: Caller,
+  request: [u8],
+  ratio: Ratio,
+) -> Reply {
+  text = respond(edit connection, caller, protocol.parse(request), ratio) catch e {
+    return match e {
+      // The client may be speaking another protocol, so its later lines mustn't run as commands.
+      Rejection(:unknown) => Reply { text: replies.rejected(:unknown), is_last: true }
+      Rejection(reason) => Reply { text: replies.rejected(reason) }
+      BadRow(bad) => Reply { text: replies.bad_row(bad) }
+      WrongSerial(wrong) => Reply { text: replies.wrong_serial(wrong) }
+      Clash(obstacle) => Reply { text: replies.clash(obstacle) }
+      listener.EndReason(reason) => fail reason
+      error.Error(failure) => {
+        Log.line("can't save a change: {failure}")
+        Reply { text: replies.rejected(:down), is_last: true }
+      }
+    }
+  }
+
+  Reply { text }
 }
 
 fn respond(
@@ -170,14 +186,21 @@ fn carry_out(edit state: State, order: Order) -> Text {
   }
 
   match order {
-    :put_field(name, field) => return replies.field_named(state.put_field(name, field))
-    :drop_field(name) => state.drop_field(name)
-    :drop_line(ends) => state.drop_line(ends)
-    :correct(instrument, correction) => state.correct(instrument, correction)
-    :renumber(change) => return replies.renumbered(state.renumber(change))
+    :put_field(name, field) => replies.field_named(state.put_field(name, field))
+    :drop_field(name) => {
+      state.drop_field(name)
+      replies.done
+    }
+    :drop_line(ends) => {
+      state.drop_line(ends)
+      replies.done
+    }
+    :correct(instrument, correction) => {
+      state.correct(instrument, correction)
+      replies.done
+    }
+    :renumber(change) => replies.renumbered(state.renumber(change))
   }
-
-  "OK"
 }
 
 fn answer(state: State, query: Query, ratio: Ratio) -> Text {

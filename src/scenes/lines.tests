@@ -69,7 +69,8 @@ test "an acknowledged line survives a power failure" {
 test "a line that can't be saved isn't acknowledged or shown" {
   with_server(() => {
     set_disk_fault(:full)
-    expect send("asha", "LINE 1 2 100 90") == "ERR down"
+    reply = write_bytes("asha", "LINE 1 2 100 90\n", 10s)
+    expect reply.bytes() == "ERR down\n" and reply.is_closed()
     expect send("bala", "LINES") == "OK 0"
   })
 }

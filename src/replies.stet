@@ -38,12 +38,12 @@ pub fn lines(survey: Survey) -> Text {
   listing(survey.lines.map(line => {
     reading = line.latest
     note = if line.instrument() == line.crew { "" } else { " with={line.instrument()}" }
-    was = differing_reading(survey, line)
+    was = was_suffix(survey, line)
     "{reading.from} {reading.to} {reading.distance} {reading.bearing} {line.crew}{note}{was}"
   }))
 }
 
-fn differing_reading(survey: Survey, line: Measured) -> Text {
+fn was_suffix(survey: Survey, line: Measured) -> Text {
   if line.previous is some(was) and survey.differs(line) {
     " was={was.from},{was.to},{was.distance},{was.bearing},{line.previous_instrument()}"
   } else {
@@ -55,14 +55,14 @@ fn differing_reading(survey: Survey, line: Measured) -> Text {
 pub fn verdict(survey: Survey, sent: Reading) -> Text {
   screening = survey.screen()
   standing = screening.standing(sent.ends()) else fail Rejection.missing
-  "OK {standing.name} remeasure={screening.suspects().size}{differences(survey, [sent])}"
+  "OK {standing.name} remeasure={screening.suspects().size}{differs_suffix(survey, [sent])}"
 }
 
 pub fn book_verdict(survey: Survey, sent: [Reading]) -> Text {
-  "OK remeasure={survey.suspects().size}{differences(survey, sent)}"
+  "OK remeasure={survey.suspects().size}{differs_suffix(survey, sent)}"
 }
 
-fn differences(survey: Survey, sent: [Reading]) -> Text {
+fn differs_suffix(survey: Survey, sent: [Reading]) -> Text {
   count = survey.count_differing(sent)
   if count == 0 { "" } else { " differs={count}" }
 }

@@ -135,18 +135,17 @@ fn respond(
   }
 
   match request {
-    :line(reading, tags) => {
-      save_readings(caller, [reading], tags)
-      in_turn(caller, state => {
-        report(Survey(state, ratio), survey => replies.verdict(survey, reading))
-      })
-    }
+    :line(reading, tags) =>
+      save_and_report(caller, [reading], tags, ratio, survey => replies.verdict(survey, reading))
     :book(row_count, tags) => {
       readings = read_book(edit connection, row_count)
-      save_readings(caller, readings, tags)
-      in_turn(caller, state => {
-        report(Survey(state, ratio), survey => replies.book_verdict(survey, readings))
-      })
+      save_and_report(
+        caller,
+        readings,
+        tags,
+        ratio,
+        survey => replies.book_verdict(survey, readings),
+      )
     }
     :order(order) => {
       if not caller.is_supervisor() { fail Rejection.denied }
@@ -170,10 +169,18 @@ fn read_book(edit connection: listener.Connection, row_count: Size) -> List<Read
   readings
 }
 
-fn save_readings(caller: Caller, readings: [Reading], tags: Tags) {
+// Saves the readings at once, and works out their reply when the caller's turn comes.
+fn save_and_report(
+  caller: Caller,
+  readings: [Reading],
+  tags: Tags,
+  ratio: Ratio,
+  write: pure fn(Survey) -> Text fails Rejection uses nothing,
+) -> Text {
   save(
     state => state.record_all(caller.name, tags.instrument else caller.name, readings, tags.serial)
   )
+  in_turn(caller, state => report(Survey(state, ratio), write))
 }
 
 // Returns the reply, which mustn't be sent until the change is saved.

@@ -1,6 +1,5 @@
 // A field's boundary, and its area once that has closed.
-import ./geometry { Offset }
-import ./plan { Plan, every_loop_closes }
+import ./plan { Plan, Spot, every_loop_closes }
 import ./polygon
 import ./reading { Ends, Stone, ends_of }
 
@@ -43,18 +42,18 @@ pub fn duplicates(fields: [(Text, Field)]) -> List<Bool> {
 // The walk around the field, back to the stone that it started from.
 spec fn Field.route(self) -> [Stone] { @stones + [@stones[0]] }
 
-// Returns the position of each corner, or none until every side is a line on the plan.
-pub fn Field.corners(self, plan: Plan) -> List<Offset>? {
+// Returns the spot of each corner, or none until every side is a line on the plan.
+pub fn Field.corners(self, plan: Plan) -> List<Spot>? {
   claim (result is not none) == plan.has_route(@route())
   claim if result is some(found) {
     found.size == @stones.size
-      and every at in 0..found.size { found[at] == plan.position(@stones[at]) }
+      and every at in 0..found.size { found[at] == plan.spots.get(@stones[at]) }
   }
 
-  var corners = List<Offset>()
+  var corners = List<Spot>()
   for at, stone in @stones {
     if not plan.has_line(@side(at)) { return none }
-    corners.push(plan.position(stone) else panic("both ends of a line are on the plan"))
+    corners.push(plan.spots.get(stone) else panic("both ends of a line are on the plan"))
   }
 
   corners
@@ -81,7 +80,8 @@ pub fn Field.status(self, plan: Plan) -> Status {
   claim if result is :closed(_) { plan.closes(@route()) }
 
   // Its area, and whether it's crossed, come from the very corners that `corners` gives.
-  claim if @corners(plan) is some(ring) {
+  claim if @corners(plan) is some(spots) {
+    ring = spots.map(spot => spot.position)
     area = polygon.double_enclosed(ring)
     if polygon.touches_itself(ring) or area == 0 {
       result is :crossed
@@ -90,7 +90,8 @@ pub fn Field.status(self, plan: Plan) -> Status {
     }
   }
 
-  corners = @corners(plan) else return :open
+  spots = @corners(plan) else return :open
+  ring = spots.map(spot => spot.position)
   proof every_loop_closes(plan, @route())
-  if polygon.is_simple(corners) { :closed(polygon.double_area(corners)) } else { :crossed }
+  if polygon.is_simple(ring) { :closed(polygon.double_area(ring)) } else { :crossed }
 }

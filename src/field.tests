@@ -3,6 +3,7 @@ import ./adjustment
 import ./line { Line }
 import ./screening
 import ./villages { grid, with_error }
+import ./geometry
 
 const double_hectare = 2 * 100_000 * 100_000
 
@@ -18,7 +19,7 @@ test "a field needs each of its own sides, even if its stones are all placed" {
 }
 
 test "a blunder holds up just the fields that it borders" {
-  plan = plan_of(with_error(grid(2, 4), (2, 6), Offset { north: 900 }))
+  plan = plan_of(with_error(grid(2, 4), (2, 6), geometry.Offset { north: 900 }))
   expect status(plan, [1, 2, 6, 5]) == :open and status(plan, [2, 3, 7, 6]) == :open
   expect status(plan, [3, 4, 8, 7]) == :closed(double_hectare)
 }
@@ -31,7 +32,7 @@ test "a boundary that crosses itself has no area" {
 test "fields leave no gap or overlap, so their areas add up to the village's exactly" (seed: Int) {
   var rng = random.new(seed), lines = grid(3, 3)
   for edit line in lines {
-    error = Offset { north: rng.below(121) - 60, east: rng.below(121) - 60 }
+    error = geometry.Offset { north: rng.below(121) - 60, east: rng.below(121) - 60 }
     line.walk.offset = line.walk.offset.plus(error)
   }
 

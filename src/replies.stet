@@ -165,11 +165,9 @@ pub fn corners(survey: Survey, field: Field) -> Text {
   }
 
   plan = survey.plan()
-  if field.corners(plan) is none { fail Rejection.open }
+  spots = field.corners(plan) else fail Rejection.open
   mark = mark_for(survey, plan)
-  listing(field.stones.map(stone => {
-    stone_row(stone, plan.spots.get(stone) else panic("a corner is on the plan"), mark)
-  }))
+  listing(List.filled_by(spots.size, at => stone_row(field.stones[at], spots[at], mark)))
 }
 
 fn turn_and_scale(correction: Correction) -> Text {

@@ -3,8 +3,11 @@ import ./line { Walk }
 import ./screening
 import ./villages { grid, line_of, tangle, with_error }
 
-fn position(plan: Plan, stone: Stone) -> Offset {
-  plan.position(stone) else panic("the stone isn't on the plan")
+// The plan of the lines that aren't listed.
+pub fn plan_of(take lines: List<Line>) -> Plan { adjust(screening.screen(lines).accepted()) }
+
+pub fn position(plan: Plan, stone: Stone) -> Offset {
+  plan.spots.get(stone)?.position else panic("the stone isn't on the plan")
 }
 
 fn correction(plan: Plan, line: Line) -> Offset {

@@ -1,13 +1,9 @@
 import random
-import ./adjustment
-import ./line { Line }
-import ./screening
-import ./villages { grid, with_error }
-import ./geometry
+import ./adjustment { plan_of }
+import ./villages { grid, with_error, with_noise }
+import ./geometry { Offset }
 
 const double_hectare = 2 * 100_000 * 100_000
-
-fn plan_of(take lines: List<Line>) -> Plan { adjustment.adjust(screening.screen(lines).accepted()) }
 
 fn status(plan: Plan, take stones: List<Stone>) -> Status { Field { stones }.status(plan) }
 
@@ -19,7 +15,7 @@ test "a field needs each of its own sides, even if its stones are all placed" {
 }
 
 test "a blunder holds up just the fields that it borders" {
-  plan = plan_of(with_error(grid(2, 4), (2, 6), geometry.Offset { north: 900 }))
+  plan = plan_of(with_error(grid(2, 4), (2, 6), Offset { north: 900 }))
   expect status(plan, [1, 2, 6, 5]) == :open and status(plan, [2, 3, 7, 6]) == :open
   expect status(plan, [3, 4, 8, 7]) == :closed(double_hectare)
 }
@@ -30,13 +26,8 @@ test "a boundary that crosses itself has no area" {
 }
 
 test "fields leave no gap or overlap, so their areas add up to the village's exactly" (seed: Int) {
-  var rng = random.new(seed), lines = grid(3, 3)
-  for edit line in lines {
-    error = geometry.Offset { north: rng.below(121) - 60, east: rng.below(121) - 60 }
-    line.walk.offset = line.walk.offset.plus(error)
-  }
-
-  plan = plan_of(lines)
+  var rng = random.new(seed)
+  plan = plan_of(with_noise(grid(3, 3), edit rng, 100))
   var total: i128 = 0
   for first in [1, 2, 4, 5] {
     :closed(area) = status(plan, [first, first + 1, first + 4, first + 3]) else panic("it's open")

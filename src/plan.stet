@@ -59,8 +59,6 @@ pub fn Plan.new(take spots: Map<Stone, Spot>, lines: [Line]) -> Plan {
 
 pub fn Plan.has_line(self, ends: Ends) -> Bool { @walks.has(ends) }
 
-pub fn Plan.position(self, stone: Stone) -> Offset? { @spots.get(stone)?.position }
-
 fn is_origin(spots: Map<Stone, Spot>, stone: Stone) -> Bool {
   spots.get(stone) == Spot { origin: stone, position: Offset {} }
 }

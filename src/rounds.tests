@@ -1,28 +1,13 @@
 // Whole surveys of brick-shaped fields, in which crews measure again whatever is listed. These show
 // why figures are provisional: a blunder can hide behind another, though not for good.
 import random
-import ./adjustment
+import ./adjustment { plan_of, position }
 import ./field { Field }
 import ./geometry { Offset }
 import ./line { Line }
-import ./reading { Ends, Stone }
-import ./screening
+import ./reading { Stone }
+import ./screening { listed, measured_again }
 import ./villages { bad_loops, brick_fields, bricks, grid, with_error, with_noise }
-
-fn listed(take lines: List<Line>) -> List<Ends> {
-  screening.screen(lines).suspects().map(suspect => suspect.line.ends)
-}
-
-// Gives each listed line its true reading, which confirms it if it was right before.
-fn measured_again(take lines: List<Line>, truth: [Line]) -> List<Line> {
-  to_measure = listed(lines)
-  for index, edit line in lines {
-    if not to_measure.has(line.ends) { continue }
-    line = Line { ..truth[index], is_confirmed: line.walk == truth[index].walk }
-  }
-
-  lines
-}
 
 test "a small blunder beside a gross one is spread, until that has been measured again" {
   truth = bricks(4, 7)
@@ -31,10 +16,8 @@ test "a small blunder beside a gross one is spread, until that has been measured
 
   // Its own field allows 360 mm, but the shortest loop that's left allows 600.
   expect listed(lines) == [(9, 10)]
-  screened = screening.screen(lines)
-  expect screened.standing((1, 2)) == :closed
-  expect Field { stones: [1, 2, 3, 10, 9, 8] }.status(adjustment.adjust(screened.accepted()))
-    == :open
+  expect screening.screen(lines).standing((1, 2)) == :closed
+  expect Field { stones: [1, 2, 3, 10, 9, 8] }.status(plan_of(lines)) == :open
 
   expect listed(measured_again(lines, truth)).has((1, 2))
 }
@@ -46,7 +29,7 @@ test "two equal blunders can pass for one in a good line, until that has been co
   expect listed(lines) == [(9, 16)]
 
   // Both are sides of the first field, which closes with 21,000 square metres and not 20,000.
-  plan = adjustment.adjust(screening.screen(lines).accepted())
+  plan = plan_of(lines)
   expect Field { stones: [1, 2, 3, 10, 9, 8] }.status(plan) == :closed(2 * 21_000 * 1_000_000)
 
   lines = measured_again(lines, truth)
@@ -60,7 +43,7 @@ test "where two pairs of lines could equally be wrong, only one pair is listed a
   expect listed(lines) == [(35, 42), (47, 48)]
 
   // The field between the blunders closes with 10,500 square metres and not 10,000.
-  plan = adjustment.adjust(screening.screen(lines).accepted())
+  plan = plan_of(lines)
   expect Field { stones: [33, 34, 41, 40] }.status(plan) == :closed(2 * 10_500 * 1_000_000)
 
   expect listed(measured_again(lines, truth)).has((34, 41))
@@ -74,10 +57,8 @@ test "a blunder that's left in no loop misplaces a stone, until its neighbors ar
 
   expect listed(lines) == [(40, 47), (46, 47)]
 
-  screened = screening.screen(lines)
-  expect screened.standing((47, 48)) == :open
-  expect adjustment.adjust(screened.accepted()).position(47)
-    == Offset { north: 597_000, east: 400_000 }
+  expect screening.screen(lines).standing((47, 48)) == :open
+  expect position(plan_of(lines), 47) == Offset { north: 597_000, east: 400_000 }
 
   expect listed(measured_again(lines, truth)) == [(47, 48)]
 }
@@ -107,7 +88,7 @@ test "no spoiled field gets an area, and in the end every field has one" (seed: 
   truth = with_noise(bricks(rows, columns), edit rng, 30)
   var lines = with_blunders(truth, edit rng, 20_000)
   loop {
-    plan = adjustment.adjust(screening.screen(lines).accepted())
+    plan = plan_of(lines)
     is_done = listed(lines).is_empty()
     for stones in brick_fields(rows, columns) {
       status = Field { stones }.status(plan)

@@ -3,8 +3,19 @@ import ./villages { all_loops, bad_loops, bricks, grid, line_of, tangle, with_er
 
 const ten_metres = Offset { east: 10_000 }
 
-fn listed(take lines: List<Line>) -> List<Ends> {
+pub fn listed(take lines: List<Line>) -> List<Ends> {
   screen(lines).suspects().map(suspect => suspect.line.ends)
+}
+
+// Gives each listed line its true reading, which confirms it if it was right before.
+pub fn measured_again(take lines: List<Line>, truth: [Line]) -> List<Line> {
+  to_measure = listed(lines)
+  for index, edit line in lines {
+    if not to_measure.has(line.ends) { continue }
+    line = Line { ..truth[index], is_confirmed: line.walk == truth[index].walk }
+  }
+
+  lines
 }
 
 test "the one line shared by two bad fields is blamed" {
@@ -101,15 +112,8 @@ test "measuring what's listed again always gets rid of the bad loops" (seed: Int
     lines = with_error(lines, truth[rng.below(truth.size)].ends, error)
   }
 
-  loop {
-    to_measure = listed(lines)
-    if to_measure.is_empty() { break }
-    before = copy lines
-    for index, edit line in lines {
-      if not to_measure.has(line.ends) { continue }
-      line = Line { ..truth[index], is_confirmed: line.walk == truth[index].walk }
-    }
-
+  while not listed(lines).is_empty() {
+    before = replace(edit lines, measured_again(lines, truth))
     expect lines != before
   }
 }

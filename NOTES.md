@@ -4,7 +4,7 @@
 1. Neighboring fields use identical coordinates for a stone that they share. Its row in `CORNERS` is
    identical to its row in `STONES` at the same moment.
 2. Every loop that misses by more than its tolerance has a line on the list to measure again, and no crew
-   is sent back to a line that isn't on such a loop. Every line that isn't on the list is on the map,
+   is sent back to a line that isn't on such a loop. Every line that isn't on the list is on the plan,
    which stretches none by more than its allowance.
 3. While any line is on the list, every area and coordinate is marked `provisional`, and otherwise none is.
    A reply's marks and figures come from the same moment.

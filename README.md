@@ -243,7 +243,7 @@ a small machine.
 requests wait meanwhile.
 
 ## Why figures are provisional
-Every bad loop has a line on the list, and the map moves no line by more than its allowance. **That
+Every bad loop has a line on the list, and the plan moves no line by more than its allowance. **That
 doesn't put every blunder on the list.** Where two are close together:
 - One can hide behind the other. Once its neighbor is set aside, it may be left in no loop, or only
   in longer ones that allow it. In the first case its standing is `open`, and the stones beyond it
@@ -266,27 +266,27 @@ fields. Once the lists were empty, no blunder over 0.37 m was left in any loop.
 | 0.3 to 2 m | 72 | 37 | 618 | 3 |
 
 ## How sure it is
-Here "the list" is the list of lines to measure again. "The map" is the stones' coordinates, and the lines
+Here "the list" is the list of lines to measure again. "The plan" is the stones' coordinates, and the lines
 that they come from.
 
 **Checked on every call.** If one of these checks failed, the request would end with no answer. The proofs
 below are about requests that pass them.
-- The map, which is made for `AREAS`, `CORNERS` and `STONES`, stretches no line by more than its allowance.
+- The plan, which is made for `AREAS`, `CORNERS` and `STONES`, stretches no line by more than its allowance.
   Both ends of a line have the same origin. That origin is at zero, and its number is no higher than theirs.
 - Each listed line is blamed for a real bad loop. The loop is made of saved lines, comes back to its start
   without visiting a stone twice, and misses by more than its tolerance.
 - No line comes twice in a survey.
 - Each line that `RENUMBER` moves was filed under the two stones of its reading.
 
-**Proved of the list, the map and the areas:**
+**Proved of the list, the plan and the areas:**
 - A correction adds its turn to the bearing, and scales the distance to the nearest millimetre. A reading
   whose instrument has no correction is used as it was sent. The lines and the corrections that go into a
   reply are from the same moment.
-- Each line on the map is the latest reading of a saved line, corrected once for its own instrument. Its
+- Each line on the plan is the latest reading of a saved line, corrected once for its own instrument. Its
   allowance is 10 mm plus its share of the corrected length.
-- Each saved line is on the map or on the list, and never on both. A stone with no line on the map has no
+- Each saved line is on the plan or on the list, and never on both. A stone with no line on the plan has no
   coordinates.
-- Every loop on the map closes within the tolerance, however it's walked, and every bad loop of corrected
+- Every loop on the plan closes within the tolerance, however it's walked, and every bad loop of corrected
   readings has a line on the list.
 - A listed line's miss and tolerance are those of a bad loop that it's on. It's confirmed exactly if its
   last two readings differ by no more than their two allowances, once each has its own instrument's
@@ -296,12 +296,12 @@ below are about requests that pass them.
 - A field is open exactly while one of its sides is unmeasured or on the list. It never gets an area
   from sides that miss by more than the tolerance.
 - A field that isn't open is crossed exactly if it encloses nothing, or two sides that don't follow each
-  other touch or cross. Otherwise its area is that of its corners on the map.
+  other touch or cross. Otherwise its area is that of its corners on the plan.
 - Each row that's made for `CORNERS` is one of those that `STONES` would have at that moment. That they're
   the field's own corners, in order, is only tested.
-- On one map, two fields have identical coordinates for a shared stone.
+- On one plan, two fields have identical coordinates for a shared stone.
 - Each row of figures that's made for `AREAS`, `CORNERS` or `STONES` ends with `provisional` exactly if the
-  list has a line on it. So does a `crossed` row. No other reply makes a map.
+  list has a line on it. So does a `crossed` row. No other reply makes a plan.
 
 **Proved of each change to the saved data,** assuming that Stet's store works as it says. That a request
 makes the change that it asks for, and makes it just once, is only tested.
@@ -346,7 +346,7 @@ makes the change that it asks for, and makes it just once, is only tested.
 - The trigonometry that turns a reading into a northing and an easting, which the proofs take as given.
 - The least squares, whether a line is `open` or `closed`, and that a stone is joined to its origin.
 - Reading requests, and signing in.
-- That the text of each reply shows the list and the map that the proofs are about. The server is
+- That the text of each reply shows the list and the plan that the proofs are about. The server is
   compared with a plain model, and its replies with each other.
 - That `LINES` shows a previous reading exactly while its line differs, and that `differs=` is in the reply.
 - The corners in `FIELD`'s `was=`, and which fields are marked `duplicate`.

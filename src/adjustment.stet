@@ -41,8 +41,8 @@ fn most_likely_positions(network: Network, tree: [Link]) -> List<Offset> {
   var rough = List.filled(network.stones.size, Offset {})
   for link in tree { rough[link.to] = rough[link.from].plus(link.walk.offset) }
 
-  north = least_squares.corrections(network, tree, rough, :north)
-  east = least_squares.corrections(network, tree, rough, :east)
+  north = least_squares.best_moves(network, tree, rough, :north)
+  east = least_squares.best_moves(network, tree, rough, :east)
   List.filled_by(rough.size, node => {
     rough[node].plus(Offset { north: whole_mm(north[node]), east: whole_mm(east[node]) })
   })

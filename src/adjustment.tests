@@ -10,7 +10,8 @@ pub fn position(plan: Plan, stone: Stone) -> Offset {
   plan.spots.get(stone)?.position else panic("the stone isn't on the plan")
 }
 
-fn correction(plan: Plan, line: Line) -> Offset {
+// How far the plan has the line from its reading.
+fn stretch(plan: Plan, line: Line) -> Offset {
   position(plan, line.ends.1).minus(position(plan, line.ends.0)).minus(line.walk.offset)
 }
 
@@ -18,7 +19,7 @@ test "a loop's miss is shared in proportion to the allowances" {
   long = Line { ends: (1, 3), walk: Walk { offset: Offset { north: 200_100 }, allowance: 180 } }
   lines = [line_of(1, 2, 100_000, 0), long, line_of(2, 3, 100_000, 0)]
   plan = adjust(lines)
-  expect lines.map(line => correction(plan, line).north) == [20, -60, 20]
+  expect lines.map(line => stretch(plan, line).north) == [20, -60, 20]
 }
 
 test "each group of stones is measured from its lowest one" {
@@ -47,10 +48,10 @@ test "a line isn't given more than its allowance, even where least squares would
   // Least squares alone would give this line 2/5 of the 240 mm.
   lines = with_error(grid(2, 3), (2, 5), Offset { north: 240 })
   plan = adjust(lines)
-  expect lines.all(line => correction(plan, line).extent() <= 60)
+  expect lines.all(line => stretch(plan, line).extent() <= 60)
 }
 
-// At the least squares, the weighted corrections at each stone cancel out, but for rounding.
+// At the least squares, the weighted stretches at each stone cancel out, but for rounding.
 test "small errors are spread by least squares" (seed: Int) {
   var rng = random.new(seed)
   lines = tangle(edit rng, 40, 30)
@@ -60,7 +61,7 @@ test "small errors are spread by least squares" (seed: Int) {
     for line in lines {
       if line.ends.0 != stone and line.ends.1 != stone { continue }
       sign = if line.ends.0 == stone { 1 } else { -1 }
-      pull += F64(sign * correction(plan, line).east) / F64(line.walk.allowance)
+      pull += F64(sign * stretch(plan, line).east) / F64(line.walk.allowance)
       rounding += 1.001 / F64(line.walk.allowance)
     }
 
@@ -72,5 +73,5 @@ test "whatever the screening accepts can be adjusted" (seed: Int) {
   var rng = random.new(seed)
   lines = screening.screen(tangle(edit rng, 60, 100 + rng.below(300))).accepted()
   plan = adjust(lines)
-  expect lines.all(line => correction(plan, line).extent() <= line.walk.allowance)
+  expect lines.all(line => stretch(plan, line).extent() <= line.walk.allowance)
 }

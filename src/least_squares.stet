@@ -1,4 +1,4 @@
-// Finds the corrections that spread the loops' misclosures most evenly.
+// Finds how to move the stones so that the loops' misclosures are spread most evenly.
 //
 // Each line is weighted by the inverse of its allowance. In a single loop, that gives each line a
 // share in proportion to its allowance, which is the surveyor's compass rule.
@@ -17,7 +17,7 @@ fn spring_of(link: Link) -> Spring {
 
 // Returns how far to move each node along the axis. `tree` has the first link to reach each node,
 // in order, and the nodes that it starts from stay where they are.
-pub fn corrections(network: Network, tree: [Link], positions: [Offset], axis: Axis) -> List<F64> {
+pub fn best_moves(network: Network, tree: [Link], positions: [Offset], axis: Axis) -> List<F64> {
   springs = network.links.map(spring_of)
   var forces = List.filled(positions.size, 0.0)
   for index, link in network.links {

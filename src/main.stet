@@ -23,7 +23,7 @@ claim before talk.report inside slots.run_when_free { true }
 // No reading is saved without going past the check of its request's serial.
 claim never uses State.record except [State.record_all]
 
-// Only the replies that mark their figures make a map.
+// Only the replies that mark their figures make a plan.
 claim never uses Survey.plan except [replies.areas, replies.corners, replies.stones]
 
 data Options is cli.Cli {

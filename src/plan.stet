@@ -1,4 +1,4 @@
-// The village's map: one position for each stone, and the lines that went into it.
+// The plan of the village: one position for each stone, and the lines that went into it.
 import ./geometry { Axis, Offset }
 import ./line { Line, Walk }
 import ./loops { Leg }
@@ -32,7 +32,7 @@ spec fn is_within_allowance(spots: Map<Stone, Spot>, ends: Ends, walk: Walk) -> 
 }
 
 // Panics if the spots would stretch any line beyond its allowance, or mix up their origins, so that
-// a mistake in the adjustment can't become a wrong map.
+// a mistake in the adjustment can't become a wrong plan.
 pub fn Plan.new(take spots: Map<Stone, Spot>, lines: [Line]) -> Plan {
   // The plan has just these lines, as they were measured.
   claim every line in lines { result.has_line(line.ends) }

@@ -102,7 +102,7 @@ pub fn stones(survey: Survey) -> Text {
 
   // These are the rows that CORNERS is held to.
   claim before listing(rows) {
-    if survey.plan() returns map and stone_rows(map, mark_for(survey, map)) returns all {
+    if survey.plan() returns plan and stone_rows(plan, mark_for(survey, plan)) returns all {
       rows == all
     }
   }
@@ -159,7 +159,7 @@ pub fn corners(survey: Survey, field: Field) -> Text {
 
   // Each row is also a row of STONES.
   claim before listing(rows) {
-    if survey.plan() returns map and stone_rows(map, mark_for(survey, map)) returns all {
+    if survey.plan() returns plan and stone_rows(plan, mark_for(survey, plan)) returns all {
       every row in rows { all.has(row) }
     }
   }

@@ -137,10 +137,10 @@ pub fn Survey.plan(self) -> Plan {
 
   proof ends_differ(self)
   screened = @screen()
-  map = adjustment.adjust(screened.accepted())
+  plan = adjustment.adjust(screened.accepted())
   prove every at, measured in @lines { screened.lines()[at].ends == measured.latest.ends() }
   prove every at, measured in @lines {
-    map.has_line(measured.latest.ends()) != screened.is_suspect(at)
+    plan.has_line(measured.latest.ends()) != screened.is_suspect(at)
   }
 
   prove if @suspects() returns suspects {
@@ -149,17 +149,17 @@ pub fn Survey.plan(self) -> Plan {
     }
   }
 
-  map
+  plan
 }
 
 // Whether any line is waiting to be measured again. The survey's plan leaves out just those lines,
 // so the list doesn't have to be made a second time.
-pub fn Survey.is_provisional(self, map: Plan) -> Bool {
-  claim if @plan() returns own and identical(map, own) and @suspects() returns suspects {
+pub fn Survey.is_provisional(self, plan: Plan) -> Bool {
+  claim if @plan() returns own and identical(plan, own) and @suspects() returns suspects {
     result == (suspects.size > 0)
   }
 
-  @lines.any(measured => not map.has_line(measured.latest.ends()))
+  @lines.any(measured => not plan.has_line(measured.latest.ends()))
 }
 
 pub fn Survey.crew_of(self, ends: Ends) -> Str {
@@ -183,13 +183,13 @@ pub proof fn bad_loops_are_listed(survey: Survey, legs: [Leg]) {
   }
 
   ends_differ(survey)
-  if survey.plan() returns map and map.has_legs(legs) { has_no_bad_loop(map, legs) }
+  if survey.plan() returns plan and plan.has_legs(legs) { has_no_bad_loop(plan, legs) }
 }
 
 // A field is never held up for a reason that nobody is told, and never closes without a side.
 pub proof fn open_fields_have_work_to_do(survey: Survey, field: Field) {
-  claim if survey.plan() returns map and survey.suspects() returns suspects {
-    (field.status(map) is :open) == any at in 0..field.stones.size {
+  claim if survey.plan() returns plan and survey.suspects() returns suspects {
+    (field.status(plan) is :open) == any at in 0..field.stones.size {
       is_listed(suspects, field.side(at))
         or not survey.lines.any(measured => measured.latest.ends() == field.side(at))
     }

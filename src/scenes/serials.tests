@@ -6,7 +6,7 @@ import ./samples { measure_square, name_fields, outer_lines }
 
 with scenarios
 
-test "crews that number their requests can confirm a line, and can't undo a correction" {
+test "crews that number their requests can confirm a line, and can't undo a newer reading" {
   with_server(() => {
     name_fields()
     western = book(["1 2 100 90", "2 5 100 0", "5 4 100 270", "4 1 100 180"], "serial=1")
@@ -36,7 +36,7 @@ test "crews that number their requests can confirm a line, and can't undo a corr
     expect send("bala", "AREAS") == areas
     expect not rows_of("STONES").any(row => row.contains("provisional"))
 
-    // A book that's sent again late leaves the correction alone.
+    // A book that's sent again late leaves the mended line alone.
     restart()
     expect send("asha", eastern) == "ERR serial last=3"
     expect send("asha", "AREAS") == areas

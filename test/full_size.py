@@ -11,6 +11,7 @@ import time
 from concurrent.futures import ThreadPoolExecutor
 from contextlib import contextmanager
 from decimal import ROUND_HALF_UP, Decimal
+from types import SimpleNamespace
 
 MAX_LINES, MAX_FIELDS, MAX_CORNERS, MAX_BOOK_ROWS = 50_000, 20_000, 200, 1_000
 MAX_CORRECTIONS = 1_000
@@ -37,11 +38,19 @@ def server(folder):
 
 
 @contextmanager
+def timed(what, count=1):
+    """Prints how long the block took, or each of its `count` steps. That's then in `seconds`."""
+    timing, began = SimpleNamespace(), time.monotonic()
+    yield timing
+    timing.seconds = (time.monotonic() - began) / count
+    print(f"  {what}: {timing.seconds:.3f} s{' each' if count > 1 else ''}", flush=True)
+
+
+@contextmanager
 def in_good_time(what):
-    began = time.monotonic()
-    yield
-    taken = time.monotonic() - began
-    assert taken < PATIENCE, f"{what} took {taken:.0f} s"
+    with timed(what) as timing:
+        yield timing
+    assert timing.seconds < PATIENCE, f"{what} took {timing.seconds:.0f} s"
 
 
 class Client:
@@ -58,12 +67,10 @@ class Client:
         return self.stream.readline().strip()
 
     def rows(self, request):
-        began = time.monotonic()
-        head = self.ask(request)
-        assert head.startswith("OK "), (request, head)
-        rows = [self.stream.readline().split() for _ in range(int(head[3:]))]
-        print(f"  {request}: {len(rows)} rows in {time.monotonic() - began:.2f} s", flush=True)
-        return rows
+        with timed(request):
+            head = self.ask(request)
+            assert head.startswith("OK "), (request, head)
+            return [self.stream.readline().split() for _ in range(int(head[3:]))]
 
     def send_book(self, rows, tags=""):
         reply = self.ask("\n".join([f"BOOK {len(rows)} {tags}"] + rows))
@@ -125,7 +132,7 @@ def bricks(rows, columns):
     return truth, [(a, b) for a, b in lines if b == a + 1 or a % 2 == 1], fields
 
 
-def renumbered(truth, lines):
+def numbered_at_random(truth, lines):
     """The same village, with its stones numbered at random."""
     new = dict(zip(truth, rng.sample(list(truth), len(truth))))
     return {new[stone]: place for stone, place in truth.items()}, [(new[a], new[b]) for a, b in lines]
@@ -160,11 +167,11 @@ def village():
         assert {row[0] for row in areas if row[-1] != "provisional"} == held
         assert {row[-1] for row in supervisor.rows("STONES")} == {"provisional"}
 
-        crew, began = Client("asha"), time.monotonic()
-        for done, line in enumerate(listed, 1):
-            reply = crew.ask(f"LINE {measure(truth, *line)}")
-            assert reply == f"OK closed remeasure={len(listed) - done} differs=1", reply
-        print(f"  LINE: {(time.monotonic() - began) / len(listed):.3f} s each")
+        crew = Client("asha")
+        with timed("LINE", len(listed)):
+            for done, line in enumerate(listed, 1):
+                reply = crew.ask(f"LINE {measure(truth, *line)}")
+                assert reply == f"OK closed remeasure={len(listed) - done} differs=1", reply
 
         for name, _, area in supervisor.rows("AREAS"):
             assert abs(float(area) - true_area(truth, fields[name])) < 1.5, name
@@ -172,9 +179,8 @@ def village():
             place = (truth[1][0] + float(north), truth[1][1] + float(east))
             assert math.dist(place, truth[int(stone)]) < 0.03, stone
 
-        began = time.monotonic()
-        assert supervisor.ask(f"RENUMBER {spots[0]} 900001") == "OK lines=4 fields=4"
-        print(f"  RENUMBER: {time.monotonic() - began:.3f} s")
+        with timed("RENUMBER"):
+            assert supervisor.ask(f"RENUMBER {spots[0]} 900001") == "OK lines=4 fields=4"
         for name, _, area in supervisor.rows("AREAS"):
             assert abs(float(area) - true_area(truth, fields[name])) < 1.5, name
 
@@ -189,10 +195,10 @@ def brick_village():
         for name, status, *area in supervisor.rows("AREAS"):
             assert status == "open" or abs(float(area[0]) - true_area(truth, fields[name])) < 3, name
 
-        crew, began, good = Client("asha"), time.monotonic(), [l for l in lines if l not in blunders]
-        for line in good[:10]:
-            assert crew.ask(f"LINE {measure(truth, *line)}").startswith("OK "), line
-        print(f"  LINE: {(time.monotonic() - began) / 10:.3f} s each")
+        crew, good = Client("asha"), [line for line in lines if line not in blunders][:10]
+        with timed("LINE", len(good)):
+            for line in good:
+                assert crew.ask(f"LINE {measure(truth, *line)}").startswith("OK "), line
 
         sent_back = []
         while listed := [(int(row[0]), int(row[1])) for row in supervisor.rows("REMEASURE")]:
@@ -333,16 +339,13 @@ def largest_renumbering():
         sent = supervisor.rows("LINES")
         moved = [[str(new), *row[1:]] for row in sent]
         assert supervisor.ask(f"RENUMBER {hub} {others[-1]}") == f"ERR clash line={hub},{others[-1]}"
-        began = time.monotonic()
-        with in_good_time("a renumbering"):
+        with in_good_time("a renumbering") as renumbering:
             assert supervisor.ask(f"RENUMBER {hub} {new}") == done
-        taken = time.monotonic() - began
-        print(f"  RENUMBER: {taken:.2f} s")
 
     with server("hub") as supervisor:
         assert supervisor.rows("LINES") == moved
         supervisor.send(f"RENUMBER {new} {hub}")
-        time.sleep(taken * 0.8)  # It may be killed before, during or after its write.
+        time.sleep(renumbering.seconds * 0.8)  # It may be killed before, during or after its write.
 
     with server("hub") as supervisor:
         lines = supervisor.rows("LINES")
@@ -358,11 +361,11 @@ def largest_differences():
     readings = [f"{stone + 1} {stone} 10000.000 359.999999" for stone in firsts]
     with server("differences") as supervisor:
         upload([f"{stone} {stone + 1} 10000 359.999999" for stone in firsts], tags=f"with={earlier}")
-        crew, began = Client(LONGEST_NAME), time.monotonic()
-        for at in range(0, MAX_LINES, MAX_BOOK_ROWS):
-            reply = crew.send_book(readings[at : at + MAX_BOOK_ROWS], f"with={later}")
-            assert reply == f"OK remeasure=0 differs={MAX_BOOK_ROWS}", reply
-        print(f"  BOOK: {(time.monotonic() - began) * MAX_BOOK_ROWS / MAX_LINES:.3f} s each")
+        crew = Client(LONGEST_NAME)
+        with timed("BOOK", MAX_LINES // MAX_BOOK_ROWS):
+            for at in range(0, MAX_LINES, MAX_BOOK_ROWS):
+                reply = crew.send_book(readings[at : at + MAX_BOOK_ROWS], f"with={later}")
+                assert reply == f"OK remeasure=0 differs={MAX_BOOK_ROWS}", reply
 
         with in_good_time("the lines"):
             rows = supervisor.rows("LINES")
@@ -420,7 +423,7 @@ def two_tapes():
 
 
 def eager_crew():
-    """One crew sends all of its books at once, and then asks for the map on 200 connections."""
+    """One crew sends all of its books at once, and then asks for the plan on 200 connections."""
     truth, lines = grid(158, 158)
     with server("eager") as supervisor:
         upload([measure(truth, *line) for line in lines], ["asha"] * 50)
@@ -443,11 +446,11 @@ def sloppy():
         supervisor.rows("STONES")
 
 
-def blundered():
-    """One line in ten is far out, while the rest hold together. This is the slowest known case."""
+def gross_blunders():
+    """One line in ten is far out, while the rest hold together."""
     truth, lines, _ = bricks(182, 183)
     blunders = {line: rng.uniform(100, 2_000) for line in rng.sample(lines, len(lines) // 10)}
-    with server("blundered") as supervisor:
+    with server("gross-blunders") as supervisor:
         upload([measure(truth, *line, blunders.get(line, 0)) for line in lines])
         assert len(supervisor.rows("REMEASURE")) > len(blunders) // 2
         supervisor.rows("STONES")
@@ -457,7 +460,7 @@ def any_village():
     """Whatever a village's shape, numbering and errors, the list comes in good time."""
     shapes = [grid(rows, MAX_LINES // (2 * rows - 1)) for rows in (2, 3, 10, 158)]
     shapes += [bricks(rows, 33_000 // rows | 1)[:2] for rows in (4, 181)]
-    for number, (truth, lines) in enumerate(shapes + [renumbered(*shape) for shape in shapes]):
+    for number, (truth, lines) in enumerate(shapes + [numbered_at_random(*shape) for shape in shapes]):
         middle = sum(north for north, _ in truth.values()) / len(truth)
         kinds = {
             "tapes": lambda a, b: {"scale": 1.0004 if truth[a][0] > middle else 0.9996},
@@ -486,9 +489,8 @@ def nonsense():
 if __name__ == "__main__":
     quick = [village, numbered_books, long_traverse, ladder, brick_village, two_tapes, eager_crew]
     quick += [bad_instrument, largest_renumbering, largest_differences]
-    slow = [sloppy, nonsense, blundered, any_village, largest_bad_instrument]
+    slow = [sloppy, nonsense, gross_blunders, any_village, largest_bad_instrument]
     for case in slow if "--slow" in sys.argv else quick:
-        began = time.monotonic()
         print(case.__name__, flush=True)
-        case()
-        print(f"  {time.monotonic() - began:.1f} s in all")
+        with timed("in all"):
+            case()

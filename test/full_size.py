@@ -123,8 +123,14 @@ def grid(rows, columns):
     return truth, lines
 
 
+def grid_fields(size):
+    """The corners of a square grid's fields, from the southwest, for as many as there's room for."""
+    firsts = [stone for stone in range(1, size * (size - 1)) if stone % size][:MAX_FIELDS]
+    return {f"f{s}": [s, s + 1, s + size + 1, s + size] for s in firsts}
+
+
 def bricks(rows, columns):
-    """The same for six-sided fields that are laid like bricks, and those fields' corners."""
+    """Returns the places, lines and corners of six-sided fields that are laid like bricks."""
     truth, lines = grid(rows, columns)
     assert columns % 2 == 1
     firsts = [s for s in range(1, (rows - 1) * columns, 2) if (s - 1) % columns < columns - 2]
@@ -139,50 +145,69 @@ def numbered_at_random(truth, lines):
 
 
 def village():
-    """Four crews make 100 scattered blunders, and then measure again what they're told to."""
+    """Four crews fill the survey, with 100 scattered blunders. Each check goes on from the last."""
     size = 158
     truth, lines = grid(size, size)
-    firsts = [stone for stone in range(1, size * (size - 1)) if stone % size][:MAX_FIELDS]
-    lines += [(stone, stone + size + 1) for stone in firsts[: MAX_LINES - len(lines)]]  # diagonals
-    fields = {f"f{s}": [s, s + 1, s + size + 1, s + size] for s in firsts}
+    fields = grid_fields(size)
+    diagonals = [(stones[0], stones[2]) for stones in fields.values()]
+    lines += diagonals[: MAX_LINES - len(lines)]
     spots = [row * size + column for row in range(10, 150, 14) for column in range(10, 150, 14)]
     blunders = {(stone, stone + 1): rng.uniform(1, 20) for stone in spots}
 
     with server("village") as supervisor:
         upload([measure(truth, *line, blunders.get(line, 0)) for line in lines])
         name_fields(fields)
-        assert supervisor.ask("LINE 900001 900002 5 0") == "ERR full"
-        assert supervisor.ask("FIELD one-more 1 2 3") == "ERR full"
-
-        # The first row fits, but it has to be undone, or it would show up as another blunder.
-        assert supervisor.ask("BOOK 2\n1 2 500 0\n900001 900002 5 0") == "ERR full"
+        check_no_room(supervisor)
 
     with server("village") as supervisor:
         assert len(supervisor.rows("LINES")) == MAX_LINES
-        listed = [(int(row[0]), int(row[1])) for row in supervisor.rows("REMEASURE")]
-        assert listed == sorted(blunders)
-        held = {name for name, stones in fields.items() if stones[0] in spots or stones[3] in spots}
-        areas = supervisor.rows("AREAS")
-        assert {row[0] for row in areas if row[1] == "open"} == held
-        assert {row[0] for row in areas if row[-1] != "provisional"} == held
-        assert {row[-1] for row in supervisor.rows("STONES")} == {"provisional"}
+        check_blunders_listed(supervisor, fields, blunders)
+        check_measuring_again(supervisor, truth, fields, blunders)
+        check_renumbering(supervisor, truth, fields, spots[0])
 
-        crew = Client("asha")
-        with timed("LINE", len(listed)):
-            for done, line in enumerate(listed, 1):
-                reply = crew.ask(f"LINE {measure(truth, *line)}")
-                assert reply == f"OK closed remeasure={len(listed) - done} differs=1", reply
 
-        for name, _, area in supervisor.rows("AREAS"):
-            assert abs(float(area) - true_area(truth, fields[name])) < 1.5, name
-        for stone, north, east, _ in supervisor.rows("STONES"):
-            place = (truth[1][0] + float(north), truth[1][1] + float(east))
-            assert math.dist(place, truth[int(stone)]) < 0.03, stone
+def check_no_room(supervisor):
+    assert supervisor.ask("LINE 900001 900002 5 0") == "ERR full"
+    assert supervisor.ask("FIELD one-more 1 2 3") == "ERR full"
 
-        with timed("RENUMBER"):
-            assert supervisor.ask(f"RENUMBER {spots[0]} 900001") == "OK lines=4 fields=4"
-        for name, _, area in supervisor.rows("AREAS"):
-            assert abs(float(area) - true_area(truth, fields[name])) < 1.5, name
+    # The first row fits, but it has to be undone, or it would show up as another blunder.
+    assert supervisor.ask("BOOK 2\n1 2 500 0\n900001 900002 5 0") == "ERR full"
+
+
+def check_blunders_listed(supervisor, fields, blunders):
+    """Just the blunders are listed, and just the fields to their north and south are open."""
+    assert [(int(row[0]), int(row[1])) for row in supervisor.rows("REMEASURE")] == sorted(blunders)
+    held = {name for name, (a, b, c, d) in fields.items() if (a, b) in blunders or (d, c) in blunders}
+    areas = supervisor.rows("AREAS")
+    assert {row[0] for row in areas if row[1] == "open"} == held
+    assert {row[0] for row in areas if row[-1] != "provisional"} == held
+    assert {row[-1] for row in supervisor.rows("STONES")} == {"provisional"}
+
+
+def check_measuring_again(supervisor, truth, fields, blunders):
+    """Each good reading takes one line off the list, and then the figures are the true ones."""
+    crew = Client("asha")
+    with timed("LINE", len(blunders)):
+        for done, line in enumerate(sorted(blunders), 1):
+            reply = crew.ask(f"LINE {measure(truth, *line)}")
+            assert reply == f"OK closed remeasure={len(blunders) - done} differs=1", reply
+
+    check_areas(supervisor, truth, fields)
+    for stone, north, east, _ in supervisor.rows("STONES"):
+        place = (truth[1][0] + float(north), truth[1][1] + float(east))
+        assert math.dist(place, truth[int(stone)]) < 0.03, stone
+
+
+def check_renumbering(supervisor, truth, fields, stone):
+    """A renumbering needs no room, and spoils no area."""
+    with timed("RENUMBER"):
+        assert supervisor.ask(f"RENUMBER {stone} 900001") == "OK lines=4 fields=4"
+    check_areas(supervisor, truth, fields)
+
+
+def check_areas(supervisor, truth, fields):
+    for name, _, area in supervisor.rows("AREAS"):
+        assert abs(float(area) - true_area(truth, fields[name])) < 1.5, name
 
 
 def brick_village():
@@ -274,8 +299,7 @@ def bad_instrument(size=40):
     """An instrument is off on a quarter of the lines. Correcting it has to do just what resending
     them would, while another's correction and a few blunders are there too."""
     truth, lines = grid(size, size)
-    firsts = [stone for stone in range(1, size * (size - 1)) if stone % size][:MAX_FIELDS]
-    fields = {f"f{s}": [s, s + 1, s + size + 1, s + size][:: rng.choice([1, -1])] for s in firsts}
+    fields = {name: stones[:: rng.choice([1, -1])] for name, stones in grid_fields(size).items()}
     blunders = {line: rng.uniform(1, 20) for line in rng.sample(lines, size // 4)}
     readings = [measure(truth, *rng.sample(line, 2), blunders.get(line, 0)) for line in lines]
     rng.shuffle(readings)

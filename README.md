@@ -1,229 +1,201 @@
 # Closing the Field Boundaries
 
-A TCP server for crews who are remeasuring a village's farmland. They send the distance and bearing
-between numbered corner stones. It joins the lines, tests every loop, spreads small errors by least
-squares, and sets aside the lines that the bad loops share. The supervisor gets the fields' areas and
-a list of lines to measure again, and can correct an instrument that's always off.
+This is a TCP server for crews who are remeasuring a village's farmland. They send it *lines*, each of
+which is the distance and bearing from one numbered corner stone to another. A walk around any loop of lines
+should come back to its start, so the server tests every loop. It spreads small errors by least squares,
+and puts the lines that the bad loops share on *the list* to measure again. The other lines make *the plan*,
+which gives each stone its coordinates and each field its area.
 
-## Running it
-`stet build` writes tmp/main. Give each crew a random token. The name `supervisor` is special.
+## A first survey
+Run these commands in bash, from this folder. They give each person a random token, start the server, and
+define a small client called `ask`, which signs in with a token and sends each of its other arguments as a
+line. Only the person who's named `supervisor` may name fields.
 
-    ASHA=$(openssl rand -hex 16) SUPERVISOR=$(openssl rand -hex 16)
-    TOKENS=asha:$ASHA,supervisor:$SUPERVISOR tmp/main --listen 127.0.0.1:7400 --data data
+    stet build
+    ASHA=$(openssl rand -hex 16) BALA=$(openssl rand -hex 16) SUPERVISOR=$(openssl rand -hex 16)
+    export TOKENS=asha:$ASHA,bala:$BALA,supervisor:$SUPERVISOR
+    tmp/main --listen 127.0.0.1:7400 --data data > server.log 2>&1 &
+    sleep 1
+    ask() (
+      exec 3<>/dev/tcp/127.0.0.1/7400
+      printf '%s\n' "HELLO $1" "${@:2}" >&3
+      read -r hello <&3; [[ $hello == OK* ]] || echo "$hello"
+      while read -r -t 1 reply <&3; do echo "$reply"; done
+    )
 
-Connect with any line-based TCP client. Nothing is encrypted, so use a private network or a tunnel.
-Here are two fields side by side, with a 10 m blunder in the line between them:
+Here are two fields side by side, with a 10 m blunder in the line between them. Type what follows each `$`.
+The later examples go on from this one, and `kill %1` stops the server.
 
-    > HELLO $SUPERVISOR
-    OK supervisor
-    > FIELD 42/1 1 2 5 4
+    $ ask $SUPERVISOR 'FIELD 42/1 1 2 5 4'
     OK
-    > FIELD 42/2 2 3 6 5
+    $ ask $SUPERVISOR 'FIELD 42/2 2 3 6 5'
     OK
-    > BOOK 5
-    > 1 2 100 90
-    > 2 3 100 90
-    > 3 6 100 0
-    > 6 5 100 270
-    > 5 4 100 270
+    $ ask $ASHA 'BOOK 5' '1 2 100 90' '2 3 100 90' '3 6 100 0' '6 5 100 270' '5 4 100 270'
     OK remeasure=0
-    > LINE 4 1 100 180:00:00
+    $ ask $ASHA 'LINE 4 1 100 180:00:00'
     OK closed remeasure=0
-    > LINE 2 5 110 0
+    $ ask $ASHA 'LINE 2 5 110 0'
     OK suspect remeasure=1
-    > REMEASURE
+    $ ask $SUPERVISOR REMEASURE
     OK 1
-    2 5 supervisor among=1 miss=10.000 tolerance=0.245
-    > AREAS
+    2 5 asha among=1 miss=10.000 tolerance=0.245
+    $ ask $SUPERVISOR AREAS
     OK 2
     42/1 open
     42/2 open
-    > LINE 2 5 100.05 0
+    $ ask $ASHA 'LINE 2 5 100.05 0'
     OK closed remeasure=0 differs=1
-    > AREAS
+    $ ask $SUPERVISOR AREAS
     OK 2
     42/1 closed 10002.00
     42/2 closed 10002.00
 
-## The tolerance
-Each line has an allowance of 10 mm plus 1 part in 2,000 of its length, which `--ratio N` changes. A
-loop is bad if its northing or its easting misses by more than the sum of its lines' allowances. No
-loop can show errors that cancel out, such as a short tape that was used for a whole area.
+`ask` only waits a second, so use another line-based client, such as netcat, for a large survey. Nothing is
+encrypted, so crews should connect over a private network or a tunnel.
 
-## The protocol
-A request is one line of words. The reply is `OK …` or `ERR word`, and a listing is `OK n` followed by
-n rows.
+## How lines are judged
+Each line has an *allowance* of 10 mm plus 1 part in 2,000 of its length, which `--ratio N` changes. A loop
+is bad if its northing or its easting misses by more than its *tolerance*, which is the sum of its lines'
+allowances. A line's *standing* is `suspect` if it's on the list, `closed` if it's in a loop of lines that
+aren't, and otherwise `open`. A field has an area once all of its sides are measured and none is on the list.
+
+A line's latest reading is the one that's used. The line is *confirmed* if its last two readings agree within
+their two allowances, and it *differs* if they don't. Differing puts no line on the list, and a blunder that
+has been mended differs too, until another reading confirms it.
+
+While any line is on the list, every area and coordinate ends with the word `provisional`. **Don't rely on
+such a figure,** because one blunder can hide behind another until that has been measured again.
+
+## Requests
+A request is one line of words. The reply is `OK …` or `ERR word`, and a listing is `OK n` followed by n rows.
+Only the supervisor may send the last four requests of this table.
 
 | Request | Reply |
 |-|-|
 | `HELLO token` | `OK name`. This has to come first. |
 | `LINE from to metres bearing [serial=N] [with=NAME]` | `OK standing remeasure=N [differs=1]`, where N is the length of the list. It replaces any earlier reading between those stones. |
-| `BOOK n [serial=N] [with=NAME]`, and n rows of `from to metres bearing` | `OK remeasure=N [differs=N]`, or `ERR word row=K` and none is saved. |
-| `REMEASURE` | Rows of `stone stone crew among=N miss=M tolerance=T`. The line is one of N that could be why a loop missed by M metres. The row ends with `confirmed` if its last two readings agree. |
-| `AREAS` | Rows of `field closed square-metres [duplicate]`, `field open`, or `field crossed` if its boundary crosses itself. |
+| `BOOK n [serial=N] [with=NAME]`, and n rows of `from to metres bearing` | `OK remeasure=N [differs=N]`, which counts the book's lines that differ. It's saved whole or not at all. |
+| `REMEASURE` | Rows of `stone stone crew among=N miss=M tolerance=T [confirmed]`. The line is one of N that could be why a loop missed by M metres. |
+| `AREAS` | Rows of `field closed square-metres [duplicate]`, `field open`, or `field crossed` if its boundary crosses itself. A duplicate has the same set of sides as another field. |
 | `SIDES field` | Rows of `stone stone standing`, or `stone stone unmeasured`. |
-| `CORNERS field` | Each corner's row of `STONES`, in the field's order, or `ERR open`. |
 | `STONES` | Rows of `stone north east origin=S`, in metres from the lowest stone that it's joined to. Coordinates with different origins can't be compared. |
-| `LINES` | Rows of `from to metres bearing crew [with=NAME] [was=…]`, as they were sent. It has `with=` if its instrument isn't named after its crew, and `was=` if the line differs. |
-| `FIELD name stone stone stone …` | `OK [was=stone,stone,…]`. It names or replaces a field, by its corners in order. Only the supervisor may. |
-| `DROP LINE stone stone`, `DROP FIELD name` | `OK`. Only the supervisor may. |
+| `CORNERS field` | Each corner's row of `STONES`, in the field's order. |
+| `LINES` | Rows of `from to metres bearing crew [with=NAME] [was=from,to,metres,bearing,instrument]`, as they were sent. `with=` names an instrument that isn't named after its crew, and `was=` is the previous reading of a line that differs. |
 | `INSTRUMENTS` | Rows of `name lines=N listed=N turn=T scale=S`, for each instrument that has a correction or some line's latest reading. It counts those lines, and those of them that are on the list. |
-| `SUGGEST instrument` | `OK turn=T scale=S fields=N remeasure=M`, or `ERR unclear`. That correction comes from N fields, and would leave M lines on the list. Nothing is saved. |
-| `CORRECT instrument turn scale` | `OK`. It replaces that instrument's correction, and `0 1` removes it. Only the supervisor may. |
-| `RENUMBER old new` | `OK lines=N fields=M`. The N lines and M fields that had stone `old` now have `new`. Only the supervisor may. |
+| `SUGGEST instrument` | `OK turn=T scale=S fields=N remeasure=M`. That correction comes from N fields, and would leave M lines on the list. Nothing is saved. |
+| `FIELD name stone stone stone …` | `OK [was=stone,stone,…]`. It names a field by its corners in order. If that changes a field, `was=` has the earlier corners, which aren't kept. |
+| `DROP LINE stone stone`, `DROP FIELD name` | `OK`. |
+| `CORRECT instrument turn scale` | `OK`. It replaces that instrument's correction, and `0 1` removes it. |
+| `RENUMBER old new` | `OK lines=N fields=M`. The N lines and M fields that had stone `old` now have `new`. |
 
-- While any line of the survey is on the list, each `closed` or `crossed` row of `AREAS`, and each row
-  of `CORNERS` and `STONES`, ends with the word `provisional`. While the list is empty, none does.
-- A `closed` row has `duplicate` exactly if another field has the same set of sides, from any corner and in
-  either direction. **Fields that merely overlap aren't marked,** nor is the same land under other stones.
-- If `FIELD` replaces a field, `was=` has the earlier corners in their order, unless they're the very same
-  in the very same order. **They're told only once,** and aren't kept, so a lost reply loses them too.
-- A line's standing is `suspect` if it's on the list, `closed` if it's in a loop of lines that aren't,
-  and otherwise `open`. If every line that's blamed for a loop is confirmed, the whole loop is listed.
-- Stones go from 1 to 999999999. A distance is up to 10,000 m, to three places. A bearing is clockwise
-  from north and under 360, in degrees to six places (`47.25`) or as `47:15:00`.
-- A turn is from -90 to 90 degrees, and a scale is from 0.9 to 1.1, each to six places.
-- There's room for 50,000 lines, 20,000 fields and 1,000 corrections. A field has up to 200 corners, a
-  field's or an instrument's name has up to 64 bytes, a book has up to 1,000 rows, and a request has up
-  to 4,096 bytes.
-- src/rejection.stet explains the `ERR` words, but for `long` (the request is too long) and `down`
-  (the disk failed). The connection is closed after those two, `token` and `unknown`.
-- Each name's replies are worked out one at a time, however many connections it has. One that has
-  waited five minutes for its turn is `ERR busy`.
-- After `ERR down`, `ERR busy` or no reply, a write may or may not have been saved, so send it again,
-  with the same serial. A `LINE` gets `ERR missing` if it was saved, but the supervisor dropped it, or
-  renumbered one of its stones, before it was tested.
+A book with a bad row gets `ERR word row=K`, counting from 1. These are the words that can follow `ERR`:
 
-## When two readings differ
-A line *differs* if it has two readings and isn't confirmed, under the current corrections. That is, their
-northings or their eastings are further apart than their two allowances. Here Asha sent `LINE 1 2 100 90`,
-and Bala sends:
+| Word | What it means |
+|-|-|
+| `token` | The first request wasn't `HELLO` with a valid token. The connection is closed. |
+| `unknown` | There's no such request. The connection is closed. |
+| `long` | The request has over 4,096 bytes. The connection is closed. |
+| `down` | The disk failed. The connection is closed. |
+| `busy` | The server can't take this now, but may later. It's also the reply after five minutes of waiting for a turn. |
+| `denied` | Only the supervisor may do that. |
+| `args` | A word is missing or extra, a `serial=` or a `with=` is malformed, or a book has over 1,000 rows. |
+| `stone` | A stone isn't a number from 1 to 999999999, or is given twice. |
+| `distance` | The distance isn't above 0 and up to 10,000 m, with at most three places. |
+| `bearing` | The bearing isn't under 360 degrees, with at most six places (`47.25`) or as `47:15:00`. Bearings go clockwise from north. |
+| `name` | A field's or an instrument's name has over 64 bytes, or a character that can't be printed. |
+| `corners` | The field has fewer than 3 corners, or more than 200. |
+| `turn`, `scale` | The turn isn't from -90 to 90 degrees, or the scale from 0.9 to 1.1, with at most six places. |
+| `missing` | There's no such line or field, or none has that stone. |
+| `open` | The field's boundary hasn't closed, so `CORNERS` has no answer. |
+| `unclear` | Fewer than three fields show the instrument's error, or it's too large to correct. |
+| `full` | The survey already has 50,000 lines, 20,000 fields or 1,000 corrections. |
+| `serial last=M` | The serial isn't M + 1. The sender's requests 1 to M were each saved whole. |
+| `clash line=A,B` | `RENUMBER` would lose that line, which either joins the two numbers, or goes to a stone that the new number has a line to. Drop it, or that other line. |
+| `clash field=NAME` | That field has both of `RENUMBER`'s numbers as corners. Name it again with just one, or drop it. |
 
-    > LINE 2 1 130 270
-    OK open remeasure=0 differs=1
-    > LINES
-    OK 1
-    2 1 130.000 270.000000 bala was=1,2,100.000,90.000000,asha
+## Sending a request again
+After `ERR down`, `ERR busy` or no reply, a write may or may not have been saved. So a crew should number
+each `LINE` and `BOOK`, from `serial=1` upward, and send it again with the same serial. It's then saved at
+most once. Each name has one count for all of its connections, so two devices that share a name have to share
+its count. A serial is used up exactly when its request is saved, whatever the reply.
 
-`differs=N` counts the request's own lines that differ when its reply is worked out, each once, even in a
-retry. It's left out if there are none. `was=from,to,metres,bearing,instrument` is the previous reading as
-it was sent, under today's stone numbers.
-- The latest reading is still the one that's used, and differing puts no line on the list. A blunder that
-  has been mended differs too, until another reading confirms the line.
-- **Only a line's last two readings are compared.** A third pushes out the first, so a wrong reading that's
-  confirmed leaves no sign of a good one before it.
-- `ERR serial` has no count, so if a numbered request's reply was lost, look in `LINES`.
-- Data from before instruments doesn't say who sent a previous reading, so `was=` names the latest one's crew.
-
-## Serials
-A crew should number each `LINE` and `BOOK`, so that it's safe to send again. Each name counts for
-itself, across all of its connections, from 1 up to 999999999. A book has one serial, and its rows have
-none.
-- The right serial is one more than the name's last that was saved. Every reading in that request is
-  a new measurement, so even the very same figures confirm their line.
-- Any other saves nothing, and gets `ERR serial last=M`, which says that the name's requests 1 to M were
-  each saved whole. The connection stays open. Only the number is compared, so two devices that share a
-  name have to share its count.
-- A serial is used up exactly when its request is saved, whatever the reply. Restarts and `DROP` don't
-  change the count.
-- A malformed reading is reported before a wrong serial, and a wrong serial before `ERR full`.
-
-A request with no serial leaves the count alone, and has two risks. If it's sent again late, it can undo
-a newer correction, bring back a line that was dropped, or falsely confirm one. And a crew's very same
-figures, from the same instrument, count as a retry and confirm nothing, unless it sends them from the
-line's other end.
-
-Data from before serials opens with every count at 0. Back it up first if you may go back to the earlier
-build, which refuses the new data.
+A request with no serial has two risks. If it's sent again late, it can undo a newer reading, bring back a line
+that was dropped, or falsely confirm one. And a crew's very same figures, from the same instrument, count as a
+retry and confirm nothing, unless it sends them from the line's other end.
 
 ## Repairing an instrument's error
-Each reading belongs to the instrument that its request names by `with=NAME`, before or after any serial,
-or else to the one that's named after its sender. Crews may share an instrument.
+A reading belongs to the instrument that its request names by `with=NAME`, or else to the one that's named
+after its sender. If an instrument is always off, measuring again only confirms its lines, and the list never
+empties. Here are three more fields in a row. Asha measures all but their northern sides, and Bala sends those.
 
-If an instrument is always off, measuring again only confirms its lines, and the list never empties. Here
-are three fields in a row. Asha measured all but their northern sides, and Bala sends those:
-
-    > BOOK 3 with=ts1
-    > 5 6 102.4 91
-    > 7 6 102.4 271
-    > 7 8 102.4 91
+    $ ask $SUPERVISOR 'FIELD a 11 12 16 15' 'FIELD b 12 13 17 16' 'FIELD c 13 14 18 17'
+    OK
+    OK
+    OK
+    $ ask $ASHA 'BOOK 3' '11 12 100 90' '12 13 100 90' '13 14 100 90'
+    OK remeasure=0
+    $ ask $ASHA 'BOOK 4' '11 15 100 0' '12 16 100 0' '13 17 100 0' '14 18 100 0'
+    OK remeasure=0
+    $ ask $BALA 'BOOK 3 with=ts1' '15 16 102.4 91' '17 16 102.4 271' '17 18 102.4 91'
     OK remeasure=8
 
-1. See which instruments have lines on the list. The one at fault needn't have the most.
+See which instruments have lines on the list, and ask what would fit each to its neighbors. The one at fault
+needn't have the most. A much shorter list points to an instrument's error.
 
-       > INSTRUMENTS
-       OK 2
-       asha lines=7 listed=6 turn=0.000000 scale=1.000000
-       ts1 lines=3 listed=2 turn=0.000000 scale=1.000000
+    $ ask $SUPERVISOR INSTRUMENTS
+    OK 2
+    asha lines=14 listed=6 turn=0.000000 scale=1.000000
+    ts1 lines=3 listed=2 turn=0.000000 scale=1.000000
+    $ ask $SUPERVISOR 'SUGGEST ts1' 'SUGGEST asha'
+    OK turn=-0.999933 scale=0.976566 fields=3 remeasure=0
+    OK turn=0.999933 scale=1.023996 fields=3 remeasure=0
 
-2. Ask what would fit each to its neighbors. A much shorter list points to an instrument's error.
+**Loops show that two instruments disagree, but not which is right, so check one against a known line.** If
+ts1 is the one that's off, the supervisor corrects it, and no line has to be sent again.
 
-       > SUGGEST ts1
-       OK turn=-0.999933 scale=0.976566 fields=3 remeasure=0
-       > SUGGEST asha
-       OK turn=0.999933 scale=1.023996 fields=3 remeasure=0
+    $ ask $SUPERVISOR 'CORRECT ts1 -0.999933 0.976566' AREAS
+    OK
+    OK 5
+    42/1 closed 10002.00
+    42/2 closed 10002.00
+    a closed 10000.00
+    b closed 10000.00
+    c closed 10000.00
 
-3. **Check one of them against a known line first. Loops show that two instruments disagree, but not
-   which is right.** Either of those corrections empties the list, but the first gives each field
-   10000.00 square metres, and the second gives it 10485.68.
-4. Say that ts1 is the one that's off. The supervisor corrects it, and no line has to be sent again.
-
-       > CORRECT ts1 -0.999933 0.976566
-       OK
-       > AREAS
-       OK 3
-       a closed 10000.00
-       b closed 10000.00
-       c closed 10000.00
-
-A correction applies to all of that instrument's readings, past and future. **So once an instrument has
-been mended or reset, give it a new name.** The turn is added to each bearing, wrapping at 360. Each
-distance is multiplied by the scale and rounded to a millimetre, with halves going up, and may then pass
-10,000 m. Allowances, loops, confirming, the list, coordinates and areas all use the corrected readings.
-The saved ones don't change, so `CORRECT ts1 0 1` undoes it all.
-
-`SUGGEST` walks around each named field whose sides are all measured, listed or not. It adds up the
-instrument's own sides as they were sent, and the other sides as corrected. If both sums are at least 10 m
-long, the field counts, and has the turn and the scale that would make them cancel. The answer is the
-median turn and the median scale, or the lower middle one of an even count. It's `ERR unclear` if fewer
-than three fields count, or if the answer is out of range. A field that one instrument measured alone never
-counts.
-
-In data from before instruments, both of a line's readings belong to the one that's named after its crew.
-Back that data up first if you may go back to the earlier build, which refuses the new data.
+A correction adds its turn to each bearing and multiplies each distance by its scale, for all of that
+instrument's readings, past and future. **So once an instrument has been mended or reset, give it a new name.**
+The saved readings don't change, so `CORRECT ts1 0 1` undoes it all.
 
 ## Giving a stone another number
-If a crew misreads a stone's number, or makes one up for a stone that has one, its lines don't join the
-others. Say that stone 5 was taken for 50, in one line and one field:
+If a crew takes stone 5 for 50, its lines don't join the others. `RENUMBER 50 5` moves them, along with any
+fields, and 50 is then free for another stone. Check first that the two really are one stone, because **two
+numbers that have become one can't be split again,** except by resending lines and naming fields afresh. A
+refusal changes nothing. `ERR clash` names only the first thing in the way, so the next try may name another.
 
-    > RENUMBER 50 5
-    OK lines=1 fields=1
+## Limits
+**An unmarked figure can still change, or be wrong.** It only says that every loop measured so far closes.
+- A later line can shift a figure, or show up a blunder and open a field again.
+- No loop shows errors that cancel out, such as a short tape that was used for a whole area.
+- Dropping a good line of a bad loop can empty the list, and leave the blunder unmarked.
+- Only a line's last two readings are kept, so a wrong one that's confirmed leaves no sign of a good one.
+- Fields that merely overlap aren't marked `duplicate`, and nor is the same land under other stones.
+- `CORRECT` accepts a misspelled instrument, which corrects nothing, and shows in `INSTRUMENTS` with `lines=0`.
+  It also replaces an earlier correction with a plain `OK`.
+- A journal that's cut short after a crash, as by a bad copy of the data folder, loses acknowledged lines.
 
-The new number may be in use or free, and the old one is then free for another stone. Each line keeps its
-last two readings, with their figures, instruments and the ends that they were measured from, and so stays
-confirmed if it was. It keeps its crew too, and each field keeps its name and the order of its corners. It
-works in a full survey, and changes no serial or correction. **Two numbers that have become one can't be
-split again,** except by dropping and resending lines and naming fields afresh.
+**The first list can miss a blunder that's close to another.** Once its neighbor is set aside, it may be in no
+loop, and misplace the stones beyond it, or only in longer loops that allow it, and be spread among them. Two
+that cancel out can get good lines listed in their place, and the search only widens once those are confirmed.
+This is what became of 792 blunders, on 3% of the lines of forty made-up villages of 203 fields. Once the lists
+were empty, no blunder over 0.37 m was left in any loop.
 
-A refusal changes nothing. In order, they are `ERR args`, `ERR stone` (which covers the same number twice),
-`ERR denied`, `ERR missing` if no line or field has the old number, and `ERR clash`. A clash means that a
-measurement would be lost or a field spoiled. Check that the two really are one stone, and clear it first:
+| Blunders of | Not on the first list | Of those, spread | Good lines on it | Most rounds to empty it |
+|-|-|-|-|-|
+| 0.3 to 20 m | 45 | 1 | 332 | 2 |
+| 0.3 to 2 m | 72 | 37 | 618 | 3 |
 
-| The reply | The clash | To clear it |
-|-|-|-|
-| `ERR clash line=A,B` | That line goes from the old number to a stone that the new one has a line to. | `DROP LINE` whichever of the two you trust less. |
-| `ERR clash line=A,B` | That line joins the two numbers. | `DROP LINE A B`. |
-| `ERR clash field=NAME` | That field has both as corners. | Name it again with just one of them, or drop it. |
-
-A is the lower stone. A reply names only one thing, which is the first such line in `LINES`, or if there's
-none, the first such field in `AREAS`. So the next try may name another.
-
-If a `RENUMBER` got no reply, sending it again gets `ERR missing` if it was saved, so long as nobody has
-used the old number since.
-
-## How long it takes
-Each reply is worked out afresh, so its time depends on the survey's size and on its blunders. These
-were measured on four cores, with close to 50,000 lines.
+**A reply takes longer when there are many blunders,** since each is worked out afresh, one at a time for each
+name. These times were measured on four cores, with close to 50,000 lines.
 
 | Blunders, on random lines unless it says otherwise | One `LINE`, `BOOK`, `REMEASURE`, `INSTRUMENTS` or `SUGGEST` |
 |-|-|
@@ -232,130 +204,94 @@ were measured on four cores, with close to 50,000 lines.
 | 10% of the lines, of 100 to 2,000 m | 0.5 to 2 s |
 | Most of the lines | 1 to 3 s |
 | Thousands, where hundreds of lines meet at a stone | Up to 30 s |
-| Thousands, all along one seam of a long strip | About 80 s, which is the slowest case that's known |
+| Thousands, all along one seam of a long strip | 71 to 130 s, which is the slowest case that's known |
 
-`AREAS`, `CORNERS` and `STONES` take about 2 s more, or up to 15 s where lines of a metre are mixed with
-lines of several kilometres. One such strip took 55 s, because of how its stones were numbered. A reply also
-holds up to 15 MB until it has been read, and nothing limits a crew's connections, so set `STET_MEMORY` on
-a small machine.
-
-`RENUMBER` takes about 0.01 s, or 0.4 s for a stone that's in all 50,000 lines and 20,000 fields. Other
+`AREAS`, `CORNERS` and `STONES` take about 2 s more, or up to 15 s where lines of a metre are mixed with lines
+of several kilometres. One such strip has taken from 55 to 75 s, because its stones were odd on one side and
+even on the other. `RENUMBER` takes about 0.02 s, or 0.7 s for a stone that's in every line and field, and other
 requests wait meanwhile.
 
-## Why figures are provisional
-Every bad loop has a line on the list, and the plan moves no line by more than its allowance. **That
-doesn't put every blunder on the list.** Where two are close together:
-- One can hide behind the other. Once its neighbor is set aside, it may be left in no loop, or only
-  in longer ones that allow it. In the first case its standing is `open`, and the stones beyond it
-  are off by the whole blunder. In the second it's `closed`, and is spread among those loops' lines.
-  A field whose own loop it spoils stays open, but other fields' stones shift.
-- Two that cancel out can pass for blunders in one or more good lines. Those are listed, and the
-  search only widens once they're confirmed. A field that has both as sides can get a wrong area
-  meanwhile.
+**With too small a `STET_MEMORY`, writes are saved but connections are reset.** That variable limits the server's
+memory, and at `32M` the resets began at 37,000 lines. With five names asking at once, `256M` was enough for a
+full survey of 50,000 lines and 20,000 four-cornered fields, and `128M` wasn't. With the longest names and 200
+corners to each field, `1G` was enough and `512M` wasn't. Each reply also holds up to 15 MB until it has been
+read, and nothing limits a crew's connections.
 
-So don't rely on a figure that's marked `provisional`. **An unmarked figure can still change,** since a
-later line can shift it or show up a blunder. It only says that every loop measured so far closes within
-its tolerance. No loop shows errors that cancel, so it can even be wrong.
+## Older data
+Data from earlier builds still opens. Back it up first if you may go back to a build from before serials or
+instruments, since those refuse the new data. In data from before serials, every name's count starts at 0. In
+data from before instruments, both of a line's readings belong to the instrument that's named after its latest
+crew, so that's the name that `was=` gives.
 
-This is what became of 792 blunders, on 3% of the lines of forty made-up villages of 203 brick-shaped
-fields. Once the lists were empty, no blunder over 0.37 m was left in any loop.
+## What's proved, and what's only tested
+`stet prove` checks the proofs, and `stet test --scripts` runs the tests, including full surveys on the built
+server. slow/noisy_surveys.sh has the surveys that take longer.
 
-| Blunders of | Not on the first list | Of those, spread | Good lines on it | Most rounds to empty it |
-|-|-|-|-|-|
-| 0.3 to 20 m | 45 | 1 | 332 | 2 |
-| 0.3 to 2 m | 72 | 37 | 618 | 3 |
-
-## How sure it is
-Here "the list" is the list of lines to measure again. "The plan" is the stones' coordinates, and the lines
-that they come from.
-
-**Checked on every call.** If one of these checks failed, the request would end with no answer. The proofs
+**These rules are checked on every call.** If a check failed, the request would end with no answer. The proofs
 below are about requests that pass them.
-- The plan, which is made for `AREAS`, `CORNERS` and `STONES`, stretches no line by more than its allowance.
-  Both ends of a line have the same origin. That origin is at zero, and its number is no higher than theirs.
-- Each listed line is blamed for a real bad loop. The loop is made of saved lines, comes back to its start
-  without visiting a stone twice, and misses by more than its tolerance.
-- No line comes twice in a survey.
-- Each line that `RENUMBER` moves was filed under the two stones of its reading.
+- The plan stretches no line by more than its allowance. Both ends of a line have the same origin, which is at
+  zero and has no higher number than theirs.
+- Each listed line is blamed for a real bad loop of saved lines, which visits no stone twice.
+- No line comes twice in a survey, and each line that `RENUMBER` moves was filed under its own two stones.
 
-**Proved of the list, the plan and the areas:**
-- A correction adds its turn to the bearing, and scales the distance to the nearest millimetre. A reading
-  whose instrument has no correction is used as it was sent. The lines and the corrections that go into a
-  reply are from the same moment.
-- Each line on the plan is the latest reading of a saved line, corrected once for its own instrument. Its
-  allowance is 10 mm plus its share of the corrected length.
+**These are proved of the list, the plan and the areas.**
 - Each saved line is on the plan or on the list, and never on both. A stone with no line on the plan has no
-  coordinates.
-- Every loop on the plan closes within the tolerance, however it's walked, and every bad loop of corrected
-  readings has a line on the list.
-- A listed line's miss and tolerance are those of a bad loop that it's on. It's confirmed exactly if its
-  last two readings differ by no more than their two allowances, once each has its own instrument's
-  correction.
-- The count for `differs=` has each line that it's asked about once, exactly if that has two readings and
-  isn't confirmed. That it's asked about the request's own lines is only tested.
-- A field is open exactly while one of its sides is unmeasured or on the list. It never gets an area
-  from sides that miss by more than the tolerance.
-- A field that isn't open is crossed exactly if it encloses nothing, or two sides that don't follow each
-  other touch or cross. Otherwise its area is that of its corners on the plan.
-- Each row that's made for `CORNERS` is one of those that `STONES` would have at that moment. That they're
-  the field's own corners, in order, is only tested.
-- On one plan, two fields have identical coordinates for a shared stone.
-- Each row of figures that's made for `AREAS`, `CORNERS` or `STONES` ends with `provisional` exactly if the
-  list has a line on it. So does a `crossed` row. No other reply makes a plan.
+  coordinates, and on one plan, two fields have identical coordinates for a shared stone.
+- Every loop on the plan closes within the tolerance, and every bad loop has a line on the list. A listed line's
+  miss and tolerance are those of a bad loop that it's on.
+- The plan uses each line's latest reading, corrected once for its own instrument, with the allowance of its
+  corrected length. A correction adds its turn and scales to the nearest millimetre, and a reading that has none
+  is used as it was sent. A reply's lines and corrections are from the same moment.
+- A line is confirmed exactly if its last two readings, once corrected, agree within their allowances. The count
+  for `differs=` has each line that it's asked about once, exactly if that has two readings and isn't confirmed.
+- A field is open exactly while one of its sides is unmeasured or on the list, and never gets an area from sides
+  that miss by more than the tolerance. Otherwise it's crossed exactly if it encloses nothing, or two sides that
+  don't follow each other touch or cross. If it's neither, its area is that of its corners on the plan.
+- Each row that's made for `CORNERS` is one that `STONES` would have at that moment. Those rows, and the ones
+  for `AREAS` that aren't `open`, end with `provisional` exactly if the list has a line on it. No other reply
+  makes a plan.
 
-**Proved of each change to the saved data,** assuming that Stet's store works as it says. That a request
-makes the change that it asks for, and makes it just once, is only tested.
-- A `LINE` or `BOOK` that's accepted leaves each of its lines with the last reading that it gave, its
-  sender's name and its instrument. That it's accepted whenever its serial is right and there's room is only
-  tested.
-- When a reading is saved, the one that it replaces becomes the previous reading, and keeps its own
-  instrument. But the same crew's very same figures, with the same instrument and no serial, change nothing.
-- Saving readings touches no other line, and no field or correction. Dropping a line takes away just that
-  line. Naming or dropping a field touches nothing else.
-- None of the supervisor's requests changes a field's corners with just a plain `OK`.
-- A correction replaces that instrument's earlier one, and `0 1` removes it. It's refused only if it's a new
-  one and there's no room. It touches no reading, field or serial, and no other instrument.
-- A renumbering loses no line and makes none up. Each line that had the old number keeps its crew, and both
-  readings' figures, instruments and starting ends. Each field keeps its name and the order of its corners.
-  No other line or corner changes, nor any serial or correction, and nothing has the old number afterward.
-- A well-formed renumbering from the supervisor is refused exactly if nothing has the old number, which is
-  `missing`, or the two numbers clash. It then changes nothing. The line or field that it names is really in
-  the way, and it's a field only if no line is. That it's the first of several is only tested.
-- A well-formed request is refused for its serial exactly if that isn't one more than its sender's last. It
-  then changes nothing, and the refusal has that last serial. If it's accepted, its serial is saved in the
-  same change as its readings.
-- A name's last serial only ever goes up, by one, so no serial is accepted twice. A request that's refused or
-  has no serial, another name's request, `FIELD` and `DROP` all leave it alone.
+**These are proved of each change to the saved data,** assuming that Stet's store works as it says. That a
+request makes the change that it asks for, and makes it just once, is only tested.
+- A `LINE` or `BOOK` that's accepted leaves each of its lines with the last reading that it gave, its sender's
+  name and its instrument. The reading that it replaces becomes the previous one, and keeps its own instrument.
+  But the same crew's very same figures, with the same instrument and no serial, change nothing.
+- A well-formed request is refused for its serial exactly if that isn't one more than its sender's last. It then
+  changes nothing, and the refusal has that last serial. An accepted serial is saved in the same change as its
+  readings. Nothing else changes a name's count, which only goes up by one, so no serial is accepted twice.
+- Saving readings, dropping a line, naming or dropping a field and correcting an instrument each touch no other
+  line, field or correction. A line is always filed under the two stones of its latest reading.
+- A correction replaces that instrument's earlier one, and `0 1` removes it. It's refused only if it's a new one
+  and there's no room.
+- A renumbering loses no line and makes none up. Each line and field that had the old number keeps all but that
+  number, nothing has it afterward, and nothing else changes.
+- A well-formed renumbering from the supervisor is refused exactly if nothing has the old number, or the two
+  numbers clash. It then changes nothing. What a clash names is really in the way, and is a field only if no
+  line is.
 - Only the supervisor can drop a line, name or drop a field, change a correction or renumber a stone. A line
-  that's dropped is the one that was asked for. A query, such as `SUGGEST`, saves nothing.
-- A write gets `OK` only after the store has finished its change.
-- A line is always filed under the two stones of its latest reading.
+  that's dropped is the one that was asked for, and no order changes a field's corners with just a plain `OK`.
+- A write gets `OK` only after the store has finished its change, and a query saves nothing.
 
-**Proved of each connection:**
-- A reply isn't held back while the next request is carried out.
-- The reply to a query, a `LINE` or a `BOOK` waits for its turn before it's worked out. That turns go by
-  name, so that one crew can't hold up another, is only tested. Saving doesn't wait for a turn, and nor does
-  `RENUMBER`'s search of the survey.
+**Two things are proved of each connection.** A reply isn't held back while the next request is carried out. The
+reply to a query, a `LINE` or a `BOOK` waits for its turn before it's worked out, though saving doesn't wait, and
+nor does `RENUMBER`'s search of the survey.
 
-**Only tested,** besides what's named above:
-- Which of a bad loop's lines are listed, their `among`, and that confirming them widens the search. The
-  list is compared with trying every loop of small surveys, both tangled and brick-shaped. A lone blunder is
-  listed whenever it spoils a loop, even if lines are confirmed. If no line is confirmed, a gross blunder
-  lists just the lines that all the bad loops share.
+**The rest is only tested.** The server is compared with a plain model, and its list with trying every loop of
+small surveys. Crashes, disk failures and races are simulated. The tests alone show:
+- Which of a bad loop's lines are listed, their `among`, and that confirming them widens the search. A lone
+  blunder is listed whenever it spoils a loop. If no line is confirmed, a gross one lists just the lines that all
+  the bad loops share.
 - That the checks above never fail, that the search ends, and that measuring again empties the list.
-- The trigonometry that turns a reading into a northing and an easting, which the proofs take as given.
-- The least squares, whether a line is `open` or `closed`, and that a stone is joined to its origin.
-- Reading requests, and signing in.
-- That the text of each reply shows the list and the plan that the proofs are about. The server is
-  compared with a plain model, and its replies with each other.
-- That `LINES` shows a previous reading exactly while its line differs, and that `differs=` is in the reply.
-- The corners in `FIELD`'s `was=`, and which fields are marked `duplicate`.
-- The figures of `SUGGEST`, which are compared with a plain version, and the counts of `INSTRUMENTS`.
-- That a correction gives the same replies as recalculating and resending its lines, and that they're all
-  as before once it's removed.
-- The counts in `RENUMBER`'s reply, that a confirmed line stays so, that it works in a full survey, and
-  that no reply shows part of one.
-- That acknowledged writes survive a crash, and that a book or a renumbering is saved whole or not at all.
-- That a serial is saved along with its readings through races, crashes and disk failures, and that
-  `last=M` is only said once request M is on disk.
-- That replies come in good time.
+- That the trigonometry and the least squares are right, whether a line is `open` or `closed`, and that a stone
+  is joined to its origin.
+- That requests are read rightly, that signing in works, and that a `LINE` or `BOOK` is accepted whenever its
+  serial is right and there's room.
+- That each reply's text shows the list and the plan that the proofs are about, and that `CORNERS` has the
+  field's own corners in order.
+- That `was=`, `differs=` and `duplicate` appear when they should, with the right figures, as do those of
+  `SUGGEST`, `INSTRUMENTS` and `RENUMBER`, and that a clash names the first of several.
+- That a correction gives the same replies as resending its lines recalculated, and leaves no trace once removed.
+- That a renumbering keeps a line confirmed and works in a full survey, and that no reply shows part of one.
+- That acknowledged writes survive a crash, that a book with its serial or a renumbering is saved whole or not at
+  all, and that `last=M` is only said once request M is on disk.
+- That replies come in good time, and that one crew can't hold up another.

@@ -194,6 +194,12 @@ pub proof fn open_fields_have_work_to_do(survey: Survey, field: Field) {
         or not survey.lines.any(measured => measured.latest.ends() == field.side(at))
     }
   }
+
+  // The walk around a field follows its sides.
+  prove if survey.plan() returns plan {
+    (field.status(plan) is :open)
+      == any at in 0..field.stones.size { not plan.has_line(field.side(at)) }
+  }
 }
 
 // Whatever other instruments' corrections are, a line with none of its own is used as it was sent.
